@@ -1,0 +1,40 @@
+test "the label is in the last column, unless another is named" {
+  text = "a, b ,c\r\n1,-2.5e1, 0\r\n\r\n0.0,\"4\",1\r\n"
+  expect read_labeled(text, none) == Dataset {
+    label: "c",
+    feature_names: ["a", "b"],
+    examples: [
+      Example { features: [1.0, -25.0], is_positive: false },
+      Example { features: [0.0, 4.0], is_positive: true },
+    ],
+  }
+
+  expect read_labeled(text, "a") == Dataset {
+    label: "a",
+    feature_names: ["b", "c"],
+    examples: [
+      Example { features: [-25.0, 0.0], is_positive: true },
+      Example { features: [4.0, 1.0], is_positive: false },
+    ],
+  }
+}
+
+test "a feature has to be a finite number" {
+  cell = each("", "two", "nan", "inf", "1e999")
+  expect read_labeled("x,y\n1,1\n{cell},1\n", none) fails Problem.not_a_number(3, "x")
+}
+
+test "a label has to be 0 or 1" {
+  cell = each("", "yes", "-1", "2", "0.5")
+  expect read_labeled("x,y\n1,{cell}\n", none) fails Problem.not_a_label(2, "y")
+}
+
+test "a table of the wrong shape is refused" {
+  expect read_labeled("", none) fails Problem.no_rows
+  expect read_labeled("x,y\n", none) fails Problem.no_rows
+  expect read_labeled("2.5,1\n3,0\n", none) fails Problem.no_header
+  expect read_labeled(",x,y\n0,1,1\n", none) fails Problem.unnamed_column(1)
+  expect read_labeled("x,y\n1,1\n", "z") fails Problem.missing_column("z")
+  expect read_labeled("x, x,y\n1,1,1\n", none) fails csv.ParseError { kind: :duplicate_column, .. }
+  expect read_labeled("x,y\n1\n", none) fails csv.ParseError { line: 2, kind: :wrong_cell_count }
+}
