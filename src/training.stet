@@ -1,0 +1,50 @@
+// Runs the workers and the keeper at the same time. A worker sends a gradient to the keeper's
+// mailbox, and the reply is its next read of the parameters, or none if it should stop.
+import cores
+import tasks
+import server/mailbox
+import ./keeper { Bound, Gradient, Keeper, Parameters, Step, Verdict }
+import ./logistic { Example }
+import ./shards
+
+pub type Count = Int where it >= 1
+pub data Plan { workers: Count, step: Step, bound: Bound, passes: Count }
+
+shared port Inbox = mailbox.Mailbox<Gradient, Parameters?>
+
+// A pass is as many gradients as there are workers, whoever sent them. Every worker sends at least
+// one, and the run waits for all that were begun. `observe` is called in the keeper's task, after
+// each gradient.
+pub fn run(examples: [Example], plan: Plan, observe: fn(Keeper, Gradient, Verdict)) {
+  require plan.workers <= examples.size
+
+  dealt = shards.deal(examples, plan.workers)
+  var keeper = Keeper(examples[0].features.size + 1, plan.step, plan.bound)
+  first = keeper.parameters()
+  with Inbox = mailbox.new() {
+    _ = tasks.all(
+      () => mailbox.serve(Inbox, gradient => {
+        verdict = keeper.submit(gradient)
+        observe(keeper, gradient, verdict)
+
+        // Each reply asks for one more gradient, so those of one pass make up the next.
+        pass = keeper.received().ceil_div(plan.workers)
+        if pass < plan.passes { keeper.parameters() } else { none }
+      }),
+      () => {
+        tasks.each_index(plan.workers, worker => work(worker, dealt[worker], first))
+        Inbox.close()
+      },
+    )
+  }
+}
+
+fn work(worker: Size, shard: [Example], first: Parameters) {
+  var parameters = copy first
+  loop {
+    // This runs on another thread, so that the workers compute side by side.
+    slopes = cores.compute(() => logistic.gradient(parameters.weights, shard)) else fail NoAnswer {}
+    gradient = Gradient { worker, version: parameters.version, slopes }
+    parameters = mailbox.call(Inbox, gradient) else return
+  }
+}
