@@ -1,0 +1,41 @@
+const examples: List<Example> = List.filled_by(6, row => {
+  Example { features: [F64(row) - 2.0], is_positive: row >= 3 }
+})
+
+fn total(tallies: [Tally]) -> Tally {
+  Tally {
+    accepted: tallies.sum(tally => tally.accepted),
+    rejected: tallies.sum(tally => tally.rejected),
+  }
+}
+
+test "every gradient is counted once by pass, by staleness and by worker" {
+  plan = Plan { workers: 3, step: 0.5, bound: each(0, 1, 100), passes: 4 }
+  history = simulate(() => record(examples, plan))
+
+  version = history.final_parameters().version
+  expected = Tally { accepted: version, rejected: 12 - version }
+  expect total(history.passes.map(pass => pass.tally)) == expected
+  expect total(history.by_staleness.values()) == expected
+  expect total(history.by_worker) == expected
+
+  for staleness, tally in history.by_staleness {
+    expect (if staleness <= plan.bound { tally.rejected } else { tally.accepted }) == 0
+  }
+
+  expect history.passes.size == 4
+  for pass in history.passes {
+    expect pass.tally.accepted + pass.tally.rejected == 3
+    expect pass.loss == logistic.mean_loss(pass.parameters.weights, examples)
+  }
+}
+
+test "a run whose numbers overflow fails" {
+  // At a step of 1 only the loss overflows, and at the larger one only the weight does.
+  (step, other_label) = each((1.0, false), (1e300, true))
+  huge = [
+    Example { features: [3e200], is_positive: true },
+    Example { features: [1e200], is_positive: other_label },
+  ]
+  expect record(huge, Plan { workers: 1, step, bound: 0, passes: 3 }) fails Overflow { pass: 1 }
+}
