@@ -14,15 +14,33 @@ type Command =
   | train(table: cli.File, Train)  // train on a CSV table, and report on the run
 
 data Train {
-  label: Text?,        // the column of 0s and 1s, if it isn't the last
-  workers: Count = 4,  // how many workers to run
-  step: Step = 0.5,    // the base step size
-  bound: Bound = 8,    // reject a gradient that's more than this many versions old
-  passes: Count = 20,  // each pass is as many gradients as there are workers
+  label: Text?,                   // the column of 0s and 1s, if it isn't the last
+  workers: Count = 4,             // how many workers to run
+  step: Step = 0.5,               // the base step size
+  bound: Bound = 8,               // reject a gradient that's more than this many versions old
+  passes: Count = 20,             // each pass is as many gradients as there are workers
+  delay: Duration = 0s,           // how long every worker holds a gradient before sending it
+  slow: List<(Count, Duration)>,  // make one worker hold its gradients for longer, as in 3=20ms
 }
+  where slow.all(((worker, _)) => worker <= workers), "--slow names a worker above --workers",
+    slow.all(((worker, _)) => slow.count(other => other.0 == worker) == 1),
+    "--slow names a worker twice"
 
 Command is cli.Cli
-Train is cli.Cli { label as "--label COLUMN" }
+Train is cli.Cli { label as "--label COLUMN", slow as "--slow WORKER=TIME" }
+
+fn Train.plan(self) -> Plan {
+  // Users number the workers from 1.
+  extra_delays: Map<Size, Duration> = Map.of(@slow, ((worker, delay)) => (worker - 1, delay))
+  Plan {
+    workers: @workers,
+    step: @step,
+    bound: @bound,
+    passes: @passes,
+    delay: @delay,
+    extra_delays,
+  }
+}
 
 fn train(table: Path, options: Train) {
   loaded = dataset.read_labeled(io.read_text(table), options.label)
@@ -31,14 +49,7 @@ fn train(table: Path, options: Train) {
     fail error.other("each worker needs a row, so --workers can be at most {rows}")
   }
 
-  plan = Plan {
-    workers: options.workers,
-    step: options.step,
-    bound: options.bound,
-    passes: options.passes,
-  }
-
-  recorded = history.record(loaded.examples, plan)
+  recorded = history.record(loaded.examples, options.plan())
   trained = Model(loaded, recorded.final_parameters().weights)
   io.with_stdout(add => add(report.render(recorded, trained)))
 }

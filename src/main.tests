@@ -49,8 +49,34 @@ test "workers that read the same version are ever staler" with scenarios {
   })
 }
 
+test "the worker that --slow names is the one that falls behind" with scenarios {
+  workers = """
+    worker  accepted  rejected
+         1         0         1
+         2         9         0
+    """
+  with_tool(() => {
+    result = run_command("train table.csv --workers 2 --passes 5 --delay 10ms --slow 1=5s")
+    expect result.stdout.contains(workers)
+    expect result.stdout.contains("\n        9         0         1\n")
+  })
+}
+
 test "an option that's out of range is refused" with scenarios {
-  option = each("--workers 0", "--step 0", "--step -1", "--step nan", "--bound -1", "--passes 0")
+  option = each(
+    "--workers 0",
+    "--step 0",
+    "--step -1",
+    "--step nan",
+    "--bound -1",
+    "--passes 0",
+    "--delay -1s",
+    "--slow 0=1s",
+    "--slow 5=1s",
+    "--slow 1=-1s",
+    "--slow 1",
+    "--slow 1=1s --slow 1=2s",
+  )
   with_tool(() => {
     result = run_command("train table.csv {option}")
     expect result.exit_code == 2 and result.stdout == ""

@@ -8,7 +8,17 @@ import ./logistic { Example }
 import ./shards
 
 pub type Count = Int where it >= 1
-pub data Plan { workers: Count, step: Step, bound: Bound, passes: Count }
+
+pub data Plan {
+  workers: Count,
+  step: Step,
+  bound: Bound,
+  passes: Count,
+  delay: Duration = 0s,  // Every worker holds each gradient for this long before sending it.
+  extra_delays: Map<Size, Duration> = Map(),  // These workers hold it for longer.
+}
+
+fn Plan.delay_of(self, worker: Size) -> Duration { @delay + (@extra_delays.get(worker) else 0s) }
 
 shared port Inbox = mailbox.Mailbox<Gradient, Parameters?>
 
@@ -32,18 +42,24 @@ pub fn run(examples: [Example], plan: Plan, observe: fn(Keeper, Gradient, Verdic
         if pass < plan.passes { keeper.parameters() } else { none }
       }),
       () => {
-        tasks.each_index(plan.workers, worker => work(worker, dealt[worker], first))
+        tasks.each_index(plan.workers, worker => {
+          work(worker, dealt[worker], plan.delay_of(worker), first)
+        })
+
         Inbox.close()
       },
     )
   }
 }
 
-fn work(worker: Size, shard: [Example], first: Parameters) {
+fn work(worker: Size, shard: [Example], delay: Duration, first: Parameters) {
   var parameters = copy first
   loop {
     // This runs on another thread, so that the workers compute side by side.
     slopes = cores.compute(() => logistic.gradient(parameters.weights, shard)) else fail NoAnswer {}
+
+    // The delay has to come between the read and the send, or it wouldn't make the gradient stale.
+    if delay > 0s and tasks.sleep(delay) is not :woke { fail NoAnswer {} }
     gradient = Gradient { worker, version: parameters.version, slopes }
     parameters = mailbox.call(Inbox, gradient) else return
   }

@@ -68,6 +68,32 @@ test "the rules hold at every step, in whatever order the workers finish" {
   expect_to_follow_spec(plan, Seen.all())
 }
 
+test "the rules hold at every step when the workers are uneven" {
+  plan = Plan {
+    workers: 3,
+    step: 0.5,
+    bound: each(0, 2, 100),
+    passes: 5,
+    delay: 2ms,
+    extra_delays: Map.of_pairs([(0, 3ms), (2, each(7ms, 1h))]),
+  }
+
+  always(version_counts_applied_gradients, () => simulate(() => run_observed(plan)))
+  expect_to_follow_spec(plan, Seen.all())
+}
+
+// Worker 0 sends at 10 ms, 20 ms and so on, and worker 1 at 33 ms and 66 ms.
+test "a slow worker doesn't hold up a fast one, and its gradients are staler" {
+  sim.set_max_delay(0ms)
+  extra_delays: Map<Size, Duration> = Map.of_pairs([(1, 23ms)])
+  run_observed(Plan { workers: 2, step: 0.5, bound: 2, passes: 4, delay: 10ms, extra_delays })
+
+  events = Seen.all()
+  expect events.map(event => event.gradient.worker) == [0, 0, 0, 1, 0, 0, 0, 1]
+  expect events.map(event => event.verdict.staleness) == [0, 0, 0, 3, 0, 0, 0, 3]
+  expect events[7].rejected == 2
+}
+
 test "one worker does plain gradient descent" {
   run_observed(Plan { workers: 1, step: 0.5, bound: 0, passes: 20 })
   var weights: List<F64> = [0.0, 0.0, 0.0]
