@@ -21,13 +21,17 @@ data Train {
   passes: Count = 20,             // each pass is as many gradients as there are workers
   delay: Duration = 0s,           // how long every worker holds a gradient before sending it
   slow: List<(Count, Duration)>,  // make one worker hold its gradients for longer, as in 3=20ms
+  out: cli.File?,                 // save the final weights here, for `score`
 }
   where slow.all(((worker, _)) => worker <= workers), "--slow names a worker above --workers",
     slow.all(((worker, _)) => slow.count(other => other.0 == worker) == 1),
     "--slow names a worker twice"
 
 Command is cli.Cli
-Train is cli.Cli { label as "--label COLUMN", slow as "--slow WORKER=TIME" }
+
+Train is cli.Cli {
+  label as "--label COLUMN", slow as "--slow WORKER=TIME", out as "-o --out MODEL"
+}
 
 fn Train.plan(self) -> Plan {
   // Users number the workers from 1.
@@ -43,6 +47,11 @@ fn Train.plan(self) -> Plan {
 }
 
 fn train(table: Path, options: Train) {
+  out = options.out?.path()
+  if out is some(path) and io.is_same_file(path, table) {
+    fail error.other("--out would overwrite the table")
+  }
+
   loaded = dataset.read_labeled(io.read_text(table), options.label)
   rows = loaded.examples.size
   if options.workers > rows {
@@ -51,7 +60,18 @@ fn train(table: Path, options: Train) {
 
   recorded = history.record(loaded.examples, options.plan())
   trained = Model(loaded, recorded.final_parameters().weights)
-  io.with_stdout(add => add(report.render(recorded, trained)))
+  text = report.render(recorded, trained)
+
+  // No run can be repeated exactly, so neither a closed pipe nor a failed save may lose the
+  // weights.
+  if out is some(path) {
+    io.save(path, trained.encode()) catch e {
+      io.with_stdout(add => add(text))
+      fail e
+    }
+  }
+
+  io.with_stdout(add => add(text))
 }
 
 fn main() -> u8 {

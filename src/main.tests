@@ -1,5 +1,7 @@
 // These tests run the real main on a simulated machine.
-import server/scenarios { CommandResult, run_command, write_file }
+import server/scenarios {
+  CommandResult, check_all_or_nothing, read_file, run_command, start_command, write_file,
+}
 
 fn with_tool(scene: fn()) {
   table = "x,z,y\n1,0,1\n2,1,1\n-1,0,0\n-2,3,1\n"
@@ -96,5 +98,52 @@ test "a run that can't be done says why" with scenarios {
     write_file("huge.csv", "x,y\n3e200,1\n1e200,0\n")
     expect run_command("train huge.csv --workers 1")
       == failure("the numbers overflowed in pass 1: use a smaller step, or scale the features down")
+  })
+}
+
+const one_step = "train table.csv --workers 1 --step 2 --passes 1"
+
+fn expect_one_step_saved() {
+  saved = read_file("model.json") else panic("no model was saved")
+  weights: Map<Text, F64> = Map.of_pairs([("x", 0.5), ("z", 1.0)])
+  expect Model.decode(saved) == Model { label: "y", weights, bias: 0.5 }
+}
+
+test "--out saves the weights that were reported" with scenarios {
+  with_tool(() => {
+    expect run_command("{one_step} --out model.json") == run_command(one_step)
+    expect_one_step_saved()
+  })
+}
+
+test "the weights are saved even if nobody reads the report" with scenarios {
+  with_tool(() => {
+    process = start_command("{one_step} --out model.json")
+    process.close_output()
+    expect process.wait_for_exit(1m) == 141
+    expect_one_step_saved()
+  })
+}
+
+test "the weights are reported even if they can't be saved" with scenarios {
+  with_tool(() => {
+    result = run_command("{one_step} --out gone/model.json")
+    expect result.exit_code == 1 and result.stderr.contains("no such file or folder")
+    expect result.stdout == run_command(one_step).stdout
+  })
+}
+
+test "--out never overwrites the table" with scenarios {
+  with_tool(() => {
+    before = read_file("table.csv")
+    expect run_command("{one_step} --out ./table.csv") == failure("--out would overwrite the table")
+    expect read_file("table.csv") == before
+  })
+}
+
+test "whatever fails, the saved model is the old one or the new one" with scenarios {
+  with_tool(() => {
+    expect run_command("train table.csv --workers 1 --out model.json").exit_code == 0
+    check_all_or_nothing("{one_step} --out model.json")
   })
 }
