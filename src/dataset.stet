@@ -48,6 +48,24 @@ pub fn read_labeled(text: Str, label_name: Str?) -> Dataset {
   Dataset { label: names[label_column], feature_names, examples }
 }
 
+// Passes `visit` each row's line number, its features in the order of `feature_names`, and its
+// label if the table has that column. Other columns may hold anything.
+pub fn each_row<E>(
+  text: Str,
+  feature_names: [Text],
+  label_name: Str,
+  visit: fn(Int, [F64], Bool?) fails E,
+) {
+  var reader = open(text)
+  feature_columns = feature_names.map(name => find_column(reader.names, name))
+  label_column = reader.names.find_where(name => name == label_name)
+  while reader.next() {
+    features = feature_columns.map(column => number_at(reader, column))
+    label = if label_column is some(column) { label_at(reader, column) } else { none }
+    visit(reader.line, features, label)
+  }
+}
+
 fn open(text: Str) -> csv.Reader {
   var reader = csv.named_reader(text, ',')
   reader.rename_columns(name => name.trim())

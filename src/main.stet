@@ -2,16 +2,19 @@
 import cli
 import error
 import io
+import json
 import ./dataset
 import ./history
 import ./keeper { Bound, Step }
 import ./model { Model }
 import ./report
+import ./scoring
 import ./training { Count, Plan }
 
 // Shows how stale gradients affect distributed training of a logistic regression.
 type Command =
-  | train(table: cli.File, Train)  // train on a CSV table, and report on the run
+  | train(table: cli.File, Train)            // train on a CSV table, and report on the run
+  | score(model: cli.File, table: cli.File)  // score a CSV table with saved weights
 
 data Train {
   label: Text?,                   // the column of 0s and 1s, if it isn't the last
@@ -74,10 +77,22 @@ fn train(table: Path, options: Train) {
   io.with_stdout(add => add(text))
 }
 
+// The summary goes to standard error, so that the output is only CSV.
+fn score(model_file: Path, table: Path) {
+  trained = Model.decode(io.read(model_file)) catch json.Error(e) {
+    fail error.other("{model_file} isn't a saved model: {e}")
+  }
+
+  scores = scoring.score(trained, io.read_text(table))
+  io.with_stdout(add => add(scoring.to_csv(scores)))
+  if scoring.summary(scores) is some(line) { Log.line(line) }
+}
+
 fn main() -> u8 {
   command = cli.read<Command>("stale") catch e { return cli.report(e) }
   match command {
     :train(table, options) => train(table.path(), options)
+    :score(model_file, table) => score(model_file.path(), table.path())
   } catch e {
     return io.report(1, "stale: {e}")
   }

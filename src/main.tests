@@ -147,3 +147,33 @@ test "whatever fails, the saved model is the old one or the new one" with scenar
     check_all_or_nothing("{one_step} --out model.json")
   })
 }
+
+test "saved weights score a second file, by the names of its columns" with scenarios {
+  with_tool(() => {
+    expect run_command("{one_step} --out model.json").exit_code == 0
+    write_file("new.csv", "z,id,x\n1,ann,1\n0,bo,-3\n")
+    expect run_command("score model.json new.csv")
+      == CommandResult { stdout: "row,probability,prediction\n1,0.880797,1\n2,0.268941,0\n" }
+
+    // This is the loss that the run reported.
+    expect run_command("score model.json table.csv").stderr
+      == "3 of 4 predictions are right, and the loss is 0.291047\n"
+  })
+}
+
+test "a file that can't be scored prints no scores, and says why" with scenarios {
+  with_tool(() => {
+    write_file("model.json", `{"label":"y","weights":{"x":1e300},"bias":0}`)
+    write_file("other.csv", "z\n1\n")
+    write_file("damaged.csv", "x\n1\nten\n")
+    write_file("huge.csv", "x\n1\n1e300\n")
+    expect run_command("score model.json other.csv") == failure("there's no column named x")
+    expect run_command("score model.json damaged.csv")
+      == failure("line 3: column x needs a finite number")
+    expect run_command("score model.json huge.csv")
+      == failure("line 3: the numbers are too large to score")
+
+    swapped = run_command("score table.csv model.json")
+    expect swapped.exit_code == 1 and swapped.stderr.contains("isn't a saved model")
+  })
+}

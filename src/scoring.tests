@@ -1,0 +1,22 @@
+fn sample_model() -> Model {
+  Model { label: "y", weights: Map.of_pairs([("a", 2.0), ("b", -0.5)]), bias: 1.0 }
+}
+
+test "each weight goes with its own column, in any order" (a: i8, b: i8) {
+  text = each("a,b\n{a},{b}\n", "b,note,a\n{b},hello,{a}\n")
+  expect score(sample_model(), text)
+    == [Score { margin: 2.0 * F64(a) - 0.5 * F64(b) + 1.0, label: none }]
+}
+
+test "even odds are predicted as 1" {
+  expect to_csv(score(sample_model(), "a,b\n0,2\n")) == "row,probability,prediction\n1,0.500000,1\n"
+}
+
+test "a table with no rows has no scores and no summary" {
+  scores = score(sample_model(), "a,b,y\n")
+  expect scores.is_empty() and summary(scores) is none
+}
+
+test "a label column is checked if it's there" {
+  expect score(sample_model(), "a,b,y\n0,0,2\n") fails dataset.Problem.not_a_label(2, "y")
+}
