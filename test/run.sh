@@ -22,6 +22,14 @@ printf 'x,y\n1,1\n2,1\n-1,0\n-2,0\n' > table.csv
 expect_exit 0 "$PROGRAM" train table.csv --bound 1000
 expect_text out 'total        80         0'
 
+# The fast worker sends its 39 gradients while the slow one holds its first.
+expect_exit 0 "$PROGRAM" train table.csv --workers 2 --bound 2 --slow 2=3s --out model.json
+expect_text out '     1        39         0'
+expect_text out '     2         0         1'
+
+expect_exit 0 "$PROGRAM" score model.json table.csv
+expect_text err '4 of 4 predictions are right'
+
 expect_exit 1 "$PROGRAM" train missing
 expect_text err 'no such file or folder'
 
