@@ -33,7 +33,11 @@ pub fn read_labeled(text: Str, label_name: Str?) -> Dataset {
     fail Problem.unnamed_column(column + 1)
   }
 
-  label_column = if label_name is some(name) { find_column(names, name) } else { names.size - 1 }
+  label_column = match label_name {
+    some(name) => names.find_where(other => other == name) else fail Problem.missing_column(name)
+    none => names.size - 1
+  }
+
   feature_columns = List.filled_by(names.size, column => column).filter(at => at != label_column)
   var examples = List<Example>()
   while reader.next() {
@@ -57,8 +61,11 @@ pub fn each_row<E>(
   visit: fn(Int, [F64], Bool?) fails E,
 ) {
   var reader = open(text)
-  feature_columns = feature_names.map(name => find_column(reader.names, name))
-  label_column = reader.names.find_where(name => name == label_name)
+  var columns = Map<Text, Int>()
+  for column, name in reader.names { columns[name] = column }
+  feature_columns =
+    feature_names.map(name => columns.get(name) else fail Problem.missing_column(name))
+  label_column = columns.get(label_name)
   while reader.next() {
     features = feature_columns.map(column => number_at(reader, column))
     label = if label_column is some(column) { label_at(reader, column) } else { none }
@@ -74,10 +81,6 @@ fn open(text: Str) -> csv.Reader {
   // Otherwise a table with no header would quietly lose its first row.
   if reader.names.all(name => name.to_float() is not none) { fail Problem.no_header }
   reader
-}
-
-fn find_column(names: [Text], name: Str) -> Size {
-  names.find_where(each_name => each_name == name) else fail Problem.missing_column(name)
 }
 
 fn number_at(reader: csv.Reader, column: Int) -> F64 {
