@@ -15,3 +15,19 @@
 5. Every gradient that a worker computes is in the report, once.
 6. Every row of my table is in exactly one worker's shard.
 7. A second file is scored with exactly the weights that the run reported, each on its own column.
+
+## Other rules
+- The weights and the bias start at zero, and every worker begins by reading version 0.
+- A gradient is the mean over the worker's whole shard. A pass's loss is the mean log loss over the
+  whole table, with the weights at the end of that pass.
+- The rows are shuffled before they're dealt, in the same way on every run. Shards differ in size by
+  at most one row.
+- A rejected gradient isn't sent again. Its worker reads the current parameters, and goes on.
+- Every worker sends at least one gradient, and the run waits for all that were begun, however slow.
+- A table is refused if a cell isn't a finite number, a label isn't 0 or 1, a column's name is repeated,
+  or the first row has only numbers. For training, every column needs a name. Spaces around a cell and
+  blank lines are ignored.
+- If the weights or the loss overflow, the run fails, and reports and saves nothing.
+- `--out` never overwrites the table, and leaves either the old model or the new one. If it can't be
+  saved, the report is still printed.
+- A probability of one half or more is predicted as 1. If any row can't be scored, no scores are printed.
