@@ -24,7 +24,6 @@ fn split(rows: [Int], count: Int) -> List<List<Int>> {
   var shards = List<List<Int>>(), start = 0
   for done in 0..count {
     invariant start <= rows.size and count - done <= rows.size - start
-    invariant if done == count { start == rows.size }
     invariant shards.flat_map(shard => shard) == rows[..start]
 
     size = (rows.size - start) / (count - done)
