@@ -8,9 +8,27 @@ import ./logistic { Example }
 pub fn deal(examples: [Example], workers: Int) -> List<List<Example>> {
   require 1 <= workers <= examples.size
 
+  // Each worker has a shard, and together they have every row of the table once.
+  claim result.size == workers
+  claim is_permutation(result.flat_map(shard => shard), examples)
+
+  // No shard is empty, or has two rows more than another.
+  claim every shard in result { not shard.is_empty() }
+  claim every shard in result {
+    examples.size / workers <= shard.size <= examples.size / workers + 1
+  }
+
   var rows = List.filled_by(examples.size, row => row), rng = random.new(0)
   rng.shuffle(edit rows)
-  split(rows, workers).map(shard => shard.map(row => examples[row]))
+  cut = split(rows, workers)
+  dealt = cut.map(shard => shard.map(row => examples[row]))
+  spec first = examples[0]
+  spec in_order = range_list(0, examples.size)
+  prove is_permutation(rows, in_order)
+  prove identical(in_order.map(row => examples.get(row) else first), examples)
+  proof permutation_map(rows, in_order, row => examples.get(row) else first)
+  proof joined_shards(cut, dealt, row => examples.get(row) else first)
+  dealt
 }
 
 // Cuts the rows into runs whose sizes differ by at most one.
@@ -20,11 +38,14 @@ fn split(rows: [Int], count: Int) -> List<List<Int>> {
   claim result.size == count
   claim result.flat_map(shard => shard) == rows
   claim every shard in result { not shard.is_empty() }
+  claim every shard in result { rows.size / count <= shard.size <= rows.size / count + 1 }
 
+  spec least = rows.size / count
   var shards = List<List<Int>>(), start = 0
   for done in 0..count {
     invariant start <= rows.size and count - done <= rows.size - start
     invariant shards.flat_map(shard => shard) == rows[..start]
+    invariant least * (count - done) <= rows.size - start <= (least + 1) * (count - done)
 
     size = (rows.size - start) / (count - done)
     shards.push(rows[start..start + size])
@@ -32,4 +53,16 @@ fn split(rows: [Int], count: Int) -> List<List<Int>> {
   }
 
   shards
+}
+
+// Looking up each shard's rows and then joining the shards is the same as joining them first.
+proof fn joined_shards(cut: [List<Int>], dealt: [List<Example>], look_up: fn(Int) -> Example) {
+  require dealt.size == cut.size,
+    every i in 0..cut.size { identical(dealt[i], cut[i].map(look_up)) }
+
+  claim identical(dealt.flat_map(shard => shard), cut.flat_map(shard => shard).map(look_up))
+
+  if cut.size > 0 {
+    joined_shards(cut[..cut.size - 1], dealt[..cut.size - 1], look_up)
+  }
 }
