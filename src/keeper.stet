@@ -35,7 +35,8 @@ pub type Keeper {
   claim every worker, last in @last_applied { @applied.has((worker, last)) }
 
 pub fn Keeper.new(weight_count: Size, base_step: Step, bound: Bound) -> Keeper {
-  claim result.version == 0 and result.rejected == 0
+  claim result.version == 0 and result.rejected == 0 and result.received() == 0
+  claim result.weights.size == weight_count and every weight in result.weights { weight == 0.0 }
   claim identical(result.base_step, base_step) and result.bound == bound
 
   Keeper { base_step, bound, weights: List.filled(weight_count, 0.0) }
@@ -48,10 +49,17 @@ pub fn Keeper.parameters(self) -> Parameters {
 }
 
 // The number of gradients that have been applied or rejected.
-pub fn Keeper.received(self) -> Int { @version + @rejected }
+pub fn Keeper.received(self) -> Int {
+  claim result == @applied.size + @rejected
+
+  @version + @rejected
+}
 
 pub fn Keeper.submit(edit self, gradient: Gradient) -> Verdict {
   require gradient.version <= @version, gradient.slopes.size == @weights.size
+
+  // Every gradient is counted, whatever becomes of it.
+  claim @received() == (old self).received() + 1
 
   claim result.staleness == old @version - gradient.version
   claim identical(@base_step, old @base_step) and @bound == old @bound

@@ -20,6 +20,14 @@ pub data Plan {
 
 fn Plan.delay_of(self, worker: Size) -> Duration { @delay + (@extra_delays.get(worker) else 0s) }
 
+// Whether the worker whose gradient has just brought the count to `received` should send another.
+fn Plan.wants_more(self, received: Size) -> Bool {
+  // Each of the other workers still owes one, so it stops once theirs would complete the run.
+  claim result == (received + (@workers - 1) < @workers * @passes)
+
+  received.ceil_div(@workers) < @passes
+}
+
 shared port Inbox = mailbox.Mailbox<Gradient, Parameters?>
 
 // A pass is as many gradients as there are workers, whoever sent them. Every worker sends at least
@@ -36,10 +44,7 @@ pub fn run(examples: [Example], plan: Plan, observe: fn(Keeper, Gradient, Verdic
       () => mailbox.serve(Inbox, gradient => {
         verdict = keeper.submit(gradient)
         observe(keeper, gradient, verdict)
-
-        // Each reply asks for one more gradient, so those of one pass make up the next.
-        pass = keeper.received().ceil_div(plan.workers)
-        if pass < plan.passes { keeper.parameters() } else { none }
+        if plan.wants_more(keeper.received()) { keeper.parameters() } else { none }
       }),
       () => {
         tasks.each_index(plan.workers, worker => {
