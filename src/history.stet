@@ -32,12 +32,12 @@ pub fn record(examples: [Example], plan: Plan) -> History {
 
   var by_staleness = Map<Size, Tally>(), by_worker = List.filled(plan.workers, Tally {})
   var pass_ends = List<(Tally, Parameters)>(), this_pass = Tally {}
-  training.run(examples, plan, (keeper, gradient, verdict) => {
+  training.run(examples, plan, (gradient, verdict, parameters) => {
     by_staleness.get_or_insert(verdict.staleness, Tally {}).add(verdict)
     by_worker[gradient.worker].add(verdict)
     this_pass.add(verdict)
-    if keeper.received() % plan.workers == 0 {
-      pass_ends.push((replace(edit this_pass, Tally {}), keeper.parameters()))
+    if this_pass.accepted + this_pass.rejected == plan.workers {
+      pass_ends.push((replace(edit this_pass, Tally {}), parameters))
     }
   })
 

@@ -30,21 +30,31 @@ fn Plan.wants_more(self, received: Size) -> Bool {
 
 shared port Inbox = mailbox.Mailbox<Gradient, Parameters?>
 
+// Only the keeper's task uses this during a run. It's a port so that a test can watch the keeper
+// from outside, at every step.
+shared port Server = Keeper { submit, parameters, received }
+
 // A pass is as many gradients as there are workers, whoever sent them. Every worker sends at least
-// one, and the run waits for all that were begun. `observe` is called in the keeper's task, after
-// each gradient.
-pub fn run(examples: [Example], plan: Plan, observe: fn(Keeper, Gradient, Verdict)) {
+// one, and the run waits for all that were begun. `observe` is called in the keeper's task after
+// each gradient, with the parameters that it left.
+pub fn run(examples: [Example], plan: Plan, observe: fn(Gradient, Verdict, Parameters)) {
   require plan.workers <= examples.size
 
+  with Server = Keeper(examples[0].features.size + 1, plan.step, plan.bound) {
+    run_tasks(examples, plan, observe)
+  }
+}
+
+fn run_tasks(examples: [Example], plan: Plan, observe: fn(Gradient, Verdict, Parameters)) {
   dealt = shards.deal(examples, plan.workers)
-  var keeper = Keeper(examples[0].features.size + 1, plan.step, plan.bound)
-  first = keeper.parameters()
+  first = Server.parameters()
   with Inbox = mailbox.new() {
     _ = tasks.all(
       () => mailbox.serve(Inbox, gradient => {
-        verdict = keeper.submit(gradient)
-        observe(keeper, gradient, verdict)
-        if plan.wants_more(keeper.received()) { keeper.parameters() } else { none }
+        verdict = Server.submit(gradient)
+        parameters = Server.parameters()
+        observe(gradient, verdict, parameters)
+        if plan.wants_more(Server.received()) { parameters } else { none }
       }),
       () => {
         tasks.each_index(plan.workers, worker => {
@@ -58,6 +68,9 @@ pub fn run(examples: [Example], plan: Plan, observe: fn(Keeper, Gradient, Verdic
 }
 
 fn work(worker: Size, shard: [Example], delay: Duration, first: Parameters) {
+  // A worker reaches the keeper only through its mailbox.
+  claim never uses Server
+
   var parameters = copy first
   loop {
     // This runs on another thread, so that the workers compute side by side.

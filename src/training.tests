@@ -5,7 +5,7 @@ const examples: List<Example> = List.filled_by(12, row => {
 })
 
 // A gradient, and the keeper's state just after it.
-data Event { gradient: Gradient, verdict: Verdict, after: Parameters, rejected: Int }
+data Event { gradient: Gradient, verdict: Verdict, after: Parameters }
 type EventList { events: List<Event> = [] }
 
 fn EventList.add(edit self, take event: Event) { @events.push(event) }
@@ -15,20 +15,43 @@ shared port Seen = EventList { add, all }
 
 with Seen = EventList {}
 
-fn run_observed(plan: Plan) {
-  run(examples, plan, (keeper, gradient, verdict) => {
-    Seen.add(Event { gradient, verdict, after: keeper.parameters(), rejected: keeper.rejected })
-  })
+fn observe(gradient: Gradient, verdict: Verdict, after: Parameters) {
+  Seen.add(Event { gradient, verdict, after })
 }
 
-fn version_counts_applied_gradients() -> Bool {
-  var applied = 0
-  for event in Seen.all() {
-    if event.verdict.outcome is :applied { applied += 1 }
-    if event.after.version != applied { return false }
+// This reads the running keeper itself, and not what the run says about it. Its version and weights
+// have to be what the spec makes of the gradients that it has been given so far.
+fn keeper_follows_spec(plan: Plan) -> Bool {
+  var expected = Parameters { version: 0, weights: [0.0, 0.0, 0.0] }
+  for call in Server.submit.calls {
+    gradient = call.args.gradient
+    staleness = expected.version - gradient.version
+    if staleness > plan.bound { continue }
+
+    for i, slope in gradient.slopes {
+      expected.weights[i] -= plan.step / F64(1 + staleness) * slope
+    }
+
+    expected.version += 1
   }
 
-  true
+  // Only the gradient that's being handled may be missing from the events.
+  given = Server.submit.calls.size
+  Server.parameters() == expected
+    and Server.received() == given
+    and 0 <= given - Seen.all().size <= 1
+}
+
+fn expect_rules_to_hold(plan: Plan) {
+  with Server = Keeper(3, plan.step, plan.bound) {
+    always(
+      () => keeper_follows_spec(plan),
+      () => simulate(() => run_tasks(examples, plan, observe)),
+    )
+    expect Server.received() == Seen.all().size
+  }
+
+  expect_to_follow_spec(plan, Seen.all())
 }
 
 // Follows the spec through the gradients, in the order in which they arrived.
@@ -36,7 +59,7 @@ fn expect_to_follow_spec(plan: Plan, events: [Event]) {
   expect events.size == plan.workers * plan.passes
 
   dealt = shards.deal(examples, plan.workers)
-  var weights_at: List<List<F64>> = [[0.0, 0.0, 0.0]], rejected = 0
+  var weights_at: List<List<F64>> = [[0.0, 0.0, 0.0]]
   var versions_read = List.filled(plan.workers, 0), sent = Set<(Int, Int)>()
   for event in events {
     Gradient { worker, version, slopes } = event.gradient
@@ -50,13 +73,12 @@ fn expect_to_follow_spec(plan: Plan, events: [Event]) {
     if outcome is :applied {
       step = plan.step / F64(1 + staleness)
       weights_at.push(List.filled_by(3, i => weights_at[current][i] - step * slopes[i]))
-    } else {
-      rejected += 1
     }
 
-    versions_read[worker] = weights_at.size - 1
+    latest = weights_at.size - 1
+    versions_read[worker] = latest
     expect event.verdict == Verdict { outcome, staleness }
-    expect event.after.weights == weights_at[weights_at.size - 1] and event.rejected == rejected
+    expect event.after == Parameters { version: latest, weights: weights_at[latest] }
   }
 
   for worker in 0..plan.workers { expect sent.has((worker, 0)) }
@@ -64,8 +86,7 @@ fn expect_to_follow_spec(plan: Plan, events: [Event]) {
 
 test "the rules hold at every step, in whatever order the workers finish" {
   plan = Plan { workers: each(1, 2, 4), step: 0.5, bound: each(0, 1, 100), passes: each(1, 4) }
-  always(version_counts_applied_gradients, () => simulate(() => run_observed(plan)))
-  expect_to_follow_spec(plan, Seen.all())
+  expect_rules_to_hold(plan)
 }
 
 test "the rules hold at every step when the workers are uneven" {
@@ -78,24 +99,24 @@ test "the rules hold at every step when the workers are uneven" {
     extra_delays: Map.of_pairs([(0, 3ms), (2, each(7ms, 1h))]),
   }
 
-  always(version_counts_applied_gradients, () => simulate(() => run_observed(plan)))
-  expect_to_follow_spec(plan, Seen.all())
+  expect_rules_to_hold(plan)
 }
 
 // Worker 0 sends at 10 ms, 20 ms and so on, and worker 1 at 33 ms and 66 ms.
 test "a slow worker doesn't hold up a fast one, and its gradients are staler" {
   sim.set_max_delay(0ms)
   extra_delays: Map<Size, Duration> = Map.of_pairs([(1, 23ms)])
-  run_observed(Plan { workers: 2, step: 0.5, bound: 2, passes: 4, delay: 10ms, extra_delays })
+  plan = Plan { workers: 2, step: 0.5, bound: 2, passes: 4, delay: 10ms, extra_delays }
+  run(examples, plan, observe)
 
   events = Seen.all()
   expect events.map(event => event.gradient.worker) == [0, 0, 0, 1, 0, 0, 0, 1]
   expect events.map(event => event.verdict.staleness) == [0, 0, 0, 3, 0, 0, 0, 3]
-  expect events[7].rejected == 2
+  expect events.count(event => event.verdict.outcome is :too_stale) == 2
 }
 
 test "one worker does plain gradient descent" {
-  run_observed(Plan { workers: 1, step: 0.5, bound: 0, passes: 20 })
+  run(examples, Plan { workers: 1, step: 0.5, bound: 0, passes: 20 }, observe)
   var weights: List<F64> = [0.0, 0.0, 0.0]
   for event in Seen.all() {
     for i, slope in logistic.gradient(weights, examples) { weights[i] -= 0.5 * slope }
