@@ -46,6 +46,21 @@ pub fn run(examples: [Example], plan: Plan, observe: fn(Gradient, Verdict, Param
 }
 
 fn run_tasks(examples: [Example], plan: Plan, observe: fn(Gradient, Verdict, Parameters)) {
+  // Each worker runs once, on the shard that it was dealt from this table.
+  claim if succeeds { work.calls.size == plan.workers }
+  claim if succeeds {
+    every worker in 0..plan.workers { work(worker: worker) called }
+  }
+
+  claim before work(worker, shard, _, _) {
+    any shards.deal(table, count) returned dealt {
+      identical(table, examples)
+        and count == plan.workers
+        and dealt.get(worker) is some(own)
+        and identical(shard, own)
+    }
+  }
+
   dealt = shards.deal(examples, plan.workers)
   first = Server.parameters()
   with Inbox = mailbox.new() {
@@ -71,14 +86,46 @@ fn work(worker: Size, shard: [Example], delay: Duration, first: Parameters) {
   // A worker reaches the keeper only through its mailbox.
   claim never uses Server
 
+  // Each gradient has its worker's number, and comes from the parameters that it read last.
+  claim before send(gradient) {
+    gradient.worker == worker
+      and if send never called {
+        is_computed_from(gradient, first, shard)
+      } else {
+        last send returned some(read) and is_computed_from(gradient, read, shard)
+      }
+  }
+
+  // It sends every gradient that it computes, once, and goes on until it's told to stop.
+  claim before send(_) { send.calls.size + 1 == compute.calls.size }
+  claim if succeeds {
+    send.calls.size == compute.calls.size and last send returned none
+  }
+
   var parameters = copy first
   loop {
-    // This runs on another thread, so that the workers compute side by side.
-    slopes = cores.compute(() => logistic.gradient(parameters.weights, shard)) else fail NoAnswer {}
+    slopes = compute(parameters.weights, shard)
 
     // The delay has to come between the read and the send, or it wouldn't make the gradient stale.
     if delay > 0s and tasks.sleep(delay) is not :woke { fail NoAnswer {} }
-    gradient = Gradient { worker, version: parameters.version, slopes }
-    parameters = mailbox.call(Inbox, gradient) else return
+    parameters = send(Gradient { worker, version: parameters.version, slopes }) else return
   }
+}
+
+spec fn is_computed_from(gradient: Gradient, read: Parameters, shard: [Example]) -> Bool {
+  gradient.version == read.version
+    and if logistic.gradient(read.weights, shard) returns slopes {
+      identical(gradient.slopes, slopes)
+    }
+}
+
+// This runs on another thread, so that the workers compute side by side.
+fn compute(weights: [F64], shard: [Example]) -> List<F64> {
+  cores.compute(() => logistic.gradient(weights, shard)) else fail NoAnswer {}
+}
+
+fn send(take gradient: Gradient) -> Parameters? {
+  claim mailbox.call.calls.size == 1
+
+  mailbox.call(Inbox, gradient)
 }
