@@ -1,15 +1,12 @@
 // What happened in a run: the state after each pass, and the staleness of every gradient.
 import parallel
-import ./keeper { Parameters, Verdict }
+import ./keeper { Keeper, Parameters }
+import ./ledger { Ledger }
 import ./logistic { Example }
 import ./training { Plan }
 
-pub data Tally { accepted: Size = 0, rejected: Size = 0 }
-
-// `tally` counts this pass's gradients, and the rest describes the parameters at its end.
-pub data Pass { tally: Tally, parameters: Parameters, loss: F64 }
-
-pub data History { passes: List<Pass>, by_staleness: Map<Size, Tally>, by_worker: List<Tally> }
+// `losses` has the loss at the end of each of the ledger's passes.
+pub data History { ledger: Ledger, losses: List<F64> }
 
 pub data Overflow { pass: Int }
 
@@ -19,42 +16,44 @@ pub Overflow is Shown {
   }
 }
 
-fn Tally.add(edit self, verdict: Verdict) {
-  match verdict.outcome {
-    :applied => @accepted += 1
-    :too_stale | :repeated => @rejected += 1
-  }
-}
-
 // Trains on the examples, and returns what happened.
 pub fn record(examples: [Example], plan: Plan) -> History {
   require plan.workers <= examples.size
 
-  var by_staleness = Map<Size, Tally>(), by_worker = List.filled(plan.workers, Tally {})
-  var pass_ends = List<(Tally, Parameters)>(), this_pass = Tally {}
-  training.run(examples, plan, (gradient, verdict, parameters) => {
-    by_staleness.get_or_insert(verdict.staleness, Tally {}).add(verdict)
-    by_worker[gradient.worker].add(verdict)
-    this_pass.add(verdict)
-    if this_pass.accepted + this_pass.rejected == plan.workers {
-      pass_ends.push((replace(edit this_pass, Tally {}), parameters))
-    }
+  // The ledger has an entry for every gradient that the keeper was given.
+  claim if succeeds {
+    result.ledger.entries.size == Keeper.submit.calls.size
+      and result.ledger.by_worker.size == plan.workers
+  }
+
+  // The nth entry is the nth gradient's, with its worker, its verdict and the parameters after it.
+  claim before Ledger.add(_, worker, verdict, after) {
+    Ledger.add.calls.size + 1 == Keeper.submit.calls.size
+      and (last Keeper.submit(_, gradient) returned given
+        and gradient.worker == worker
+        and given == verdict)
+      and last Keeper.parameters returned read
+      and identical(read, after)
+  }
+
+  var counted = Ledger(plan.workers)
+  training.run(examples, plan, (gradient, verdict, after) => {
+    counted.add(gradient.worker, verdict, after)
   })
 
   // Measuring the loss during the run would hold up the keeper or take a core from the workers,
   // and so change the staleness that's being studied.
-  passes = parallel.map(pass_ends, ((tally, parameters)) => {
-    Pass { tally, parameters, loss: logistic.mean_loss(parameters.weights, examples) }
-  })
+  losses =
+    parallel.map(counted.passes, pass => logistic.mean_loss(pass.parameters.weights, examples))
+  for at, pass in counted.passes {
+    if not (losses[at].is_finite() and pass.parameters.weights.all(weight => weight.is_finite())) {
+      fail Overflow { pass: at + 1 }
+    }
+  }
 
-  if passes.find_where(pass => not pass.is_finite()) is some(at) { fail Overflow { pass: at + 1 } }
-  History { passes, by_staleness, by_worker }
-}
-
-fn Pass.is_finite(self) -> Bool {
-  @loss.is_finite() and @parameters.weights.all(weight => weight.is_finite())
+  History { ledger: counted, losses }
 }
 
 pub fn History.final_parameters(self) -> Parameters {
-  (@passes.last() else panic("a run has at least one pass")).parameters
+  (@ledger.passes.last() else panic("a run has at least one pass")).parameters
 }

@@ -1,3 +1,5 @@
+import ./ledger { Tally }
+
 const examples: List<Example> = List.filled_by(6, row => {
   Example { features: [F64(row) - 2.0], is_positive: row >= 3 }
 })
@@ -15,18 +17,18 @@ test "every gradient is counted once by pass, by staleness and by worker" {
 
   version = history.final_parameters().version
   expected = Tally { accepted: version, rejected: 12 - version }
-  expect total(history.passes.map(pass => pass.tally)) == expected
-  expect total(history.by_staleness.values()) == expected
-  expect total(history.by_worker) == expected
+  expect total(history.ledger.passes.map(pass => pass.tally)) == expected
+  expect total(history.ledger.by_staleness.values()) == expected
+  expect total(history.ledger.by_worker) == expected
 
-  for staleness, tally in history.by_staleness {
+  for staleness, tally in history.ledger.by_staleness {
     expect (if staleness <= plan.bound { tally.rejected } else { tally.accepted }) == 0
   }
 
-  expect history.passes.size == 4
-  for pass in history.passes {
+  expect history.ledger.passes.size == 4
+  for at, pass in history.ledger.passes {
     expect pass.tally.accepted + pass.tally.rejected == 3
-    expect pass.loss == logistic.mean_loss(pass.parameters.weights, examples)
+    expect history.losses[at] == logistic.mean_loss(pass.parameters.weights, examples)
   }
 }
 

@@ -1,6 +1,7 @@
 // The text that a run prints.
 import unicode
-import ./history { History, Tally }
+import ./history { History }
+import ./ledger { Tally }
 import ./model { Model }
 
 pub fn render(history: History, model: Model) -> Text {
@@ -15,8 +16,8 @@ pub fn render(history: History, model: Model) -> Text {
 
 fn pass_table(history: History) -> Text {
   var rows: List<List<Text>> = [["pass", "accepted", "rejected", "version", "loss"]]
-  for at, pass in history.passes {
-    state: List<Text> = ["{pass.parameters.version}", pass.loss.to_fixed(6)]
+  for at, pass in history.ledger.passes {
+    state: List<Text> = ["{pass.parameters.version}", history.losses[at].to_fixed(6)]
     rows.push(tally_row("{at + 1}", pass.tally) + state)
   }
 
@@ -25,7 +26,7 @@ fn pass_table(history: History) -> Text {
 
 fn staleness_table(history: History) -> Text {
   var rows: List<List<Text>> = [["staleness", "accepted", "rejected"]], total = Tally {}
-  for entry in history.by_staleness.entry_list().sorted_by(entry => entry.key) {
+  for entry in history.ledger.by_staleness.entry_list().sorted_by(entry => entry.key) {
     rows.push(tally_row("{entry.key}", entry.value))
     total.accepted += entry.value.accepted
     total.rejected += entry.value.rejected
@@ -37,7 +38,7 @@ fn staleness_table(history: History) -> Text {
 
 fn worker_table(history: History) -> Text {
   var rows: List<List<Text>> = [["worker", "accepted", "rejected"]]
-  for worker, tally in history.by_worker { rows.push(tally_row("{worker + 1}", tally)) }
+  for worker, tally in history.ledger.by_worker { rows.push(tally_row("{worker + 1}", tally)) }
   number_table(rows)
 }
 

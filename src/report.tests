@@ -48,7 +48,7 @@ fn expect_exact_tables(holds: [Int], bound: Int, passes: Int) {
   for pass in 1..=passes {
     so_far = arrived[..pass * workers]
     version = so_far.count(each => each.is_accepted)
-    loss = logistic.mean_loss(recorded.passes[pass - 1].parameters.weights, table.examples)
+    loss = logistic.mean_loss(recorded.ledger.passes[pass - 1].parameters.weights, table.examples)
     expected.push("{pass} {counts(so_far.last_items(workers))} {version} {loss.to_fixed(6)}")
   }
 
