@@ -14,6 +14,7 @@ pub type Ledger {
   pub readonly by_worker: List<Tally>,
   pub readonly by_staleness: Map<Size, Tally> = Map(),
   pub readonly passes: List<Pass> = [],  // These are the ones that have ended.
+  pub readonly total: Tally = Tally {},
   this_pass: Tally = Tally {},
   pub readonly entries: ProofOnly<List<Entry>> = proof_only([]),
 }
@@ -22,7 +23,10 @@ pub type Ledger {
     entry.worker < @by_worker.size and @by_staleness.has(entry.verdict.staleness)
   }
 
+  claim every _, tally in @by_staleness { tally.accepted + tally.rejected > 0 }
+
   // Each row counts just the gradients that belong in it.
+  claim counts(@total, @entries)
   claim every worker, tally in @by_worker {
     counts(tally, @entries.filter(entry => entry.worker == worker))
   }
@@ -38,7 +42,7 @@ pub type Ledger {
   }
   claim counts(@this_pass, @entries[@passes.size * @by_worker.size..])
 
-pub spec fn counts(tally: Tally, entries: [Entry]) -> Bool {
+spec fn counts(tally: Tally, entries: [Entry]) -> Bool {
   tally.accepted == entries.count(entry => entry.verdict.outcome is :applied)
     and tally.rejected == entries.count(entry => entry.verdict.outcome is not :applied)
 }
@@ -68,12 +72,22 @@ pub fn Ledger.add(edit self, worker: Size, verdict: Verdict, after: Parameters) 
   }
 
   @entries = proof_only(@entries + [Entry { worker, verdict, after }])
+  @total.add(verdict)
   @by_worker[worker].add(verdict)
   @by_staleness.get_or_insert(verdict.staleness, Tally {}).add(verdict)
   @this_pass.add(verdict)
   if @this_pass.accepted + @this_pass.rejected == @by_worker.size {
     @passes.push(Pass { tally: replace(edit @this_pass, Tally {}), parameters: after })
   }
+}
+
+// The stalenesses that gradients had, each once, from the lowest up.
+pub fn Ledger.stalenesses(self) -> List<Size> {
+  claim every at in 1..result.size { result[at - 1] < result[at] }
+  claim every entry in @entries { result.has(entry.verdict.staleness) }
+  claim every staleness in result { @by_staleness.has(staleness) }
+
+  @by_staleness.keys().sorted()
 }
 
 fn Tally.add(edit self, verdict: Verdict) {

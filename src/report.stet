@@ -1,59 +1,88 @@
 // The text that a run prints.
 import unicode
 import ./history { History }
-import ./ledger { Tally }
+import ./ledger { Entry, Ledger, Tally }
 import ./model { Model }
+
+type Row = List<Text>
 
 pub fn render(history: History, model: Model) -> Text {
   sections = [
-    pass_table(history),
-    staleness_table(history),
-    worker_table(history),
+    number_table(["pass", "accepted", "rejected", "version", "loss"], pass_rows(history)),
+    number_table(["staleness", "accepted", "rejected"], staleness_rows(history.ledger)),
+    number_table(["worker", "accepted", "rejected"], worker_rows(history.ledger)),
     weight_table(model),
   ]
   sections.join("\n")
 }
 
-fn pass_table(history: History) -> Text {
-  var rows: List<List<Text>> = [["pass", "accepted", "rejected", "version", "loss"]]
-  for at, pass in history.ledger.passes {
-    state: List<Text> = ["{pass.parameters.version}", history.losses[at].to_fixed(6)]
-    rows.push(tally_row("{at + 1}", pass.tally) + state)
-  }
-
-  number_table(rows)
+// The row has this heading, and then how many of these gradients were applied, and how many
+// weren't.
+spec fn shows(row: [Text], heading: [u8], entries: [Entry]) -> Bool {
+  row.size >= 3
+    and row[0] == heading
+    and row[1] == signed_decimal(entries.count(entry => entry.verdict.outcome is :applied))
+    and row[2] == signed_decimal(entries.count(entry => entry.verdict.outcome is not :applied))
 }
 
-fn staleness_table(history: History) -> Text {
-  var rows: List<List<Text>> = [["staleness", "accepted", "rejected"]], total = Tally {}
-  for entry in history.ledger.by_staleness.entry_list().sorted_by(entry => entry.key) {
-    rows.push(tally_row("{entry.key}", entry.value))
-    total.accepted += entry.value.accepted
-    total.rejected += entry.value.rejected
+fn pass_rows(history: History) -> List<Row> {
+  spec entries = history.ledger.entries
+  spec workers = history.ledger.by_worker.size
+  claim result.size == entries.size / workers
+  claim every at, row in result {
+    shows(row, signed_decimal(at + 1), entries[at * workers..(at + 1) * workers])
   }
 
-  rows.push(tally_row("total", total))
-  number_table(rows)
+  List.filled_by(history.ledger.passes.size, at => {
+    pass = history.ledger.passes[at]
+    state: Row = ["{pass.parameters.version}", history.losses[at].to_fixed(6)]
+    tally_row("{at + 1}", pass.tally) + state
+  })
 }
 
-fn worker_table(history: History) -> Text {
-  var rows: List<List<Text>> = [["worker", "accepted", "rejected"]]
-  for worker, tally in history.ledger.by_worker { rows.push(tally_row("{worker + 1}", tally)) }
-  number_table(rows)
+fn staleness_rows(counted: Ledger) -> List<Row> {
+  claim if counted.stalenesses() returns stalenesses {
+    result.size == stalenesses.size + 1
+      and shows(result[stalenesses.size], "total", counted.entries)
+      and every at, staleness in stalenesses {
+        shows(
+          result[at],
+          signed_decimal(staleness),
+          counted.entries.filter(entry => entry.verdict.staleness == staleness),
+        )
+      }
+  }
+
+  var rows = counted.stalenesses()
+    .map(staleness => tally_row("{staleness}", counted.by_staleness[staleness]))
+  rows.push(tally_row("total", counted.total))
+  rows
+}
+
+fn worker_rows(counted: Ledger) -> List<Row> {
+  claim result.size == counted.by_worker.size
+  claim every worker, row in result {
+    shows(row, signed_decimal(worker + 1), counted.entries.filter(entry => entry.worker == worker))
+  }
+
+  List.filled_by(
+    counted.by_worker.size,
+    worker => tally_row("{worker + 1}", counted.by_worker[worker]),
+  )
 }
 
 // The weights have all their digits, since a feature with large values has a tiny one.
 fn weight_table(model: Model) -> Text {
-  var rows: List<List<Text>> = [["feature", "weight"]]
+  var rows: List<Row> = [["feature", "weight"]]
   for name, weight in model.weights { rows.push([name, "{weight}"]) }
   rows.push(["(bias)", "{model.bias}"])
   unicode.format_table(rows, [])
 }
 
-fn tally_row(heading: Str, tally: Tally) -> List<Text> {
+fn tally_row(heading: Str, tally: Tally) -> Row {
   [heading, "{tally.accepted}", "{tally.rejected}"]
 }
 
-fn number_table(rows: [List<Text>]) -> Text {
-  unicode.format_table(rows, List.filled(rows[0].size, unicode.Align.right))
+fn number_table(header: Row, rows: [Row]) -> Text {
+  unicode.format_table([header] + rows, List.filled(header.size, unicode.Align.right))
 }
