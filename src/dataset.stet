@@ -25,8 +25,48 @@ pub Problem is Shown {
   }
 }
 
+// The cells of each row of a CSV text, beginning with its header.
+pub spec fn cells_in(text: Str) -> List<List<List<u8>>> {
+  csv.table_of(csv.without_bom(text.bytes, true), ',')
+}
+
+// Whether the text's row has this number in the column with this name. The header is row 0.
+pub spec fn has_number(text: Str, row: Int, name: Str, number: F64) -> Bool {
+  cells = cells_in(text)
+  0 < row < cells.size and any column in 0..min(cells[0].size, cells[row].size) {
+    cells[0][column].trim() == name
+      and cells[row][column].trim().to_float() is some(found)
+      and identical(found, number)
+  }
+}
+
+pub spec fn has_features(text: Str, row: Int, names: [Text], features: [F64]) -> Bool {
+  features.size == names.size
+    and every at, name in names { has_number(text, row, name, features[at]) }
+}
+
+pub spec fn are_distinct(names: [Text]) -> Bool {
+  every later in 0..names.size {
+    every earlier in 0..later { names[earlier] != names[later] }
+  }
+}
+
 // The label is in the column with this name, or else in the last. All the others are features.
 pub fn read_labeled(text: Str, label_name: Str?) -> Dataset {
+  // Every row becomes one example, whose features come from the columns that they're named for.
+  claim if succeeds {
+    result.examples.size == cells_in(text).size - 1 and every at, example in result.examples {
+      has_features(text, at + 1, result.feature_names, example.features)
+    }
+  }
+
+  // Each column but the label's is one feature.
+  claim if succeeds {
+    result.feature_names.size == cells_in(text)[0].size - 1
+      and are_distinct(result.feature_names)
+      and not result.feature_names.has(result.label)
+  }
+
   var reader = open(text)
   names = copy reader.names
   if names.find_where(name => name.is_empty()) is some(column) {
@@ -39,16 +79,21 @@ pub fn read_labeled(text: Str, label_name: Str?) -> Dataset {
   }
 
   feature_columns = List.filled_by(names.size, column => column).filter(at => at != label_column)
+  feature_names = feature_columns.map(column => names[column])
   var examples = List<Example>()
   while reader.next() {
+    invariant is_after_row(reader, text, examples.size)
+    invariant every at, example in examples {
+      has_features(text, at + 1, feature_names, example.features)
+    }
+
     examples.push(Example {
-      features: feature_columns.map(column => number_at(reader, column)),
+      features: features_at(reader, feature_columns),
       is_positive: label_at(reader, label_column),
     })
   }
 
   if examples.is_empty() { fail Problem.no_rows }
-  feature_names = feature_columns.map(column => names[column])
   Dataset { label: names[label_column], feature_names, examples }
 }
 
@@ -67,13 +112,29 @@ pub fn each_row<E>(
     feature_names.map(name => columns.get(name) else fail Problem.missing_column(name))
   label_column = columns.get(label_name)
   while reader.next() {
-    features = feature_columns.map(column => number_at(reader, column))
+    features = features_at(reader, feature_columns)
     label = if label_column is some(column) { label_at(reader, column) } else { none }
     visit(reader.line, features, label)
   }
 }
 
+// The reader has this text's column names, and has read up to the end of this row.
+spec fn is_after_row(reader: csv.Reader, text: Str, row: Int) -> Bool {
+  cells = cells_in(text)
+  reader.separator_byte() == ','
+    and not reader.is_exact()
+    and 0 <= row < cells.size
+    and cells[row + 1..] == csv.table_of(reader.remaining(), ',')
+    and cells[0].size == reader.names.size
+    and reader.names.size > 0
+    and every column, name in reader.names { name == cells[0][column].trim() }
+}
+
 fn open(text: Str) -> csv.Reader {
+  claim if succeeds {
+    is_after_row(result, text, 0) and csv.are_nonempty_names_unique(result.names)
+  }
+
   var reader = csv.named_reader(text, ',')
   reader.rename_columns(name => name.trim())
   if reader.names.is_empty() { fail Problem.no_rows }
@@ -81,6 +142,18 @@ fn open(text: Str) -> csv.Reader {
   // Otherwise a table with no header would quietly lose its first row.
   if reader.names.all(name => name.to_float() is not none) { fail Problem.no_header }
   reader
+}
+
+fn features_at(reader: csv.Reader, columns: [Int]) -> List<F64> {
+  claim if succeeds {
+    result.size == columns.size and every at, column in columns {
+      0 <= column < reader.row.size
+        and reader.row[column].bytes.trim().to_float() is some(found)
+        and identical(found, result[at])
+    }
+  }
+
+  columns.map(column => number_at(reader, column))
 }
 
 fn number_at(reader: csv.Reader, column: Int) -> F64 {
