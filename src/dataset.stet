@@ -34,10 +34,12 @@ pub spec fn cells_in(text: Str) -> List<List<List<u8>>> {
 pub spec fn has_number(text: Str, row: Int, name: Str, number: F64) -> Bool {
   cells = cells_in(text)
   0 < row < cells.size and any column in 0..min(cells[0].size, cells[row].size) {
-    cells[0][column].trim() == name
-      and cells[row][column].trim().to_float() is some(found)
-      and identical(found, number)
+    cells[0][column].trim() == name and is_number(cells[row][column].trim(), number)
   }
+}
+
+spec fn is_number(cell: [u8], number: F64) -> Bool {
+  cell.size <= Size.max_items() and cell.to_float() is some(found) and identical(found, number)
 }
 
 pub spec fn has_features(text: Str, row: Int, names: [Text], features: [F64]) -> Bool {
@@ -97,24 +99,38 @@ pub fn read_labeled(text: Str, label_name: Str?) -> Dataset {
   Dataset { label: names[label_column], feature_names, examples }
 }
 
-// Passes `visit` each row's line number, its features in the order of `feature_names`, and its
-// label if the table has that column. Other columns may hold anything.
-pub fn each_row<E>(
-  text: Str,
-  feature_names: [Text],
-  label_name: Str,
-  visit: fn(Int, [F64], Bool?) fails E,
-) {
+// `line` is where the row begins in the text.
+pub data Row { line: Int, features: List<F64>, label: Bool? }
+
+// Passes `visit` each row and its number, from 1. It has its features in the order of
+// `feature_names`, and its label if the table has that column. Other columns may hold anything.
+pub fn each_row<E>(text: Str, feature_names: [Text], label_name: Str, visit: fn(Int, Row) fails E) {
   var reader = open(text)
   var columns = Map<Text, Int>()
-  for column, name in reader.names { columns[name] = column }
+  for column, name in reader.names {
+    invariant every known, at in columns {
+      0 <= at < reader.names.size and reader.names[at] == known
+    }
+
+    columns[name] = column
+  }
+
   feature_columns =
     feature_names.map(name => columns.get(name) else fail Problem.missing_column(name))
   label_column = columns.get(label_name)
+  prove feature_columns.size == feature_names.size and every at, column in feature_columns {
+    0 <= column < reader.names.size and reader.names[column] == feature_names[at]
+  }
+
+  var rows_read = 0
   while reader.next() {
+    invariant is_after_row(reader, text, rows_read)
+
+    rows_read += 1
     features = features_at(reader, feature_columns)
+    prove has_features(text, rows_read, feature_names, features)
     label = if label_column is some(column) { label_at(reader, column) } else { none }
-    visit(reader.line, features, label)
+    visit(rows_read, Row { line: reader.line, features, label })
   }
 }
 
@@ -147,9 +163,7 @@ fn open(text: Str) -> csv.Reader {
 fn features_at(reader: csv.Reader, columns: [Int]) -> List<F64> {
   claim if succeeds {
     result.size == columns.size and every at, column in columns {
-      0 <= column < reader.row.size
-        and reader.row[column].bytes.trim().to_float() is some(found)
-        and identical(found, result[at])
+      0 <= column < reader.row.size and is_number(reader.row[column].bytes.trim(), result[at])
     }
   }
 

@@ -8,12 +8,32 @@ Model is Json { is_saved = true }
 
 pub fn Model.new(trained_on: Dataset, weights: [F64]) -> Model {
   require weights.size == trained_on.feature_names.size + 1
+  proved require dataset.are_distinct(trained_on.feature_names)
+
+  // Each weight gets the name of the feature that it was trained on, and the last is the bias.
+  claim result.weights.size == trained_on.feature_names.size
+  claim every at, name in trained_on.feature_names {
+    result.weights.get(name) is some(weight) and identical(weight, weights[at])
+  }
+
+  claim identical(result.bias, weights[weights.size - 1]) and result.label == trained_on.label
 
   var by_name = Map<Text, F64>()
-  for i, name in trained_on.feature_names { by_name[name] = weights[i] }
+  for i, name in trained_on.feature_names {
+    invariant by_name.size == i
+    invariant every later in i..trained_on.feature_names.size {
+      not by_name.has(trained_on.feature_names[later])
+    }
+
+    by_name[name] = weights[i]
+  }
+
   Model { label: trained_on.label, weights: by_name, bias: weights[weights.size - 1] }
 }
 
 pub fn Model.encode(self) -> Text { json.pretty(json.encode(self)) + "\n" }
 
 pub fn Model.decode(saved: [u8]) -> Model { json.decode<Model>(saved) }
+
+// A saved model reads back with the same names in the same order, and every digit of each weight.
+pub proof fn reads_back(model: Model) { claim json.is_copy(Model.decode(model.encode()), model) }

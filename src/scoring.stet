@@ -1,4 +1,5 @@
 // Scores a second table with a run's final weights.
+import math
 import ./dataset
 import ./logistic
 import ./model { Model }
@@ -12,15 +13,36 @@ pub TooLarge is Shown {
 
 fn Score.prediction(self) -> Bool { @margin >= 0.0 }
 
+// The margin is the bias, plus each weight times this row's number in the column of the same name.
+spec fn is_margin_of(model: Model, text: Str, row: Int, margin: F64) -> Bool {
+  any features: List<F64> {
+    dataset.has_features(text, row, model.weights.keys(), features)
+      and identical(margin, math.dot(model.weights.values(), features) + model.bias)
+  }
+}
+
 pub fn score(model: Model, text: Str) -> List<Score> {
+  // Every row gets one score, in which each weight meets the number in its own column.
+  claim if succeeds {
+    result.size == dataset.cells_in(text).size - 1
+      and every at, scored in result { is_margin_of(model, text, at + 1, scored.margin) }
+  }
+
   weights = model.weights.values() + [model.bias]
   var scores = List<Score>()
-  dataset.each_row(text, model.weights.keys(), model.label, (line, features, label) => {
-    margin = logistic.margin(weights, features)
+  dataset.each_row(text, model.weights.keys(), model.label, (number, row) => {
+    invariant scores.size + 1 == number
+    invariant every at, scored in scores { is_margin_of(model, text, at + 1, scored.margin) }
+
+    margin = logistic.margin(weights, row.features)
 
     // Once a sum has overflowed, even its sign may be wrong.
-    if not margin.is_finite() { fail TooLarge { line } }
-    scores.push(Score { margin, label })
+    if not margin.is_finite() { fail TooLarge { line: row.line } }
+    prove dataset.has_features(text, number, model.weights.keys(), row.features)
+    prove identical(weights[..row.features.size], model.weights.values())
+    prove identical(margin, math.dot(model.weights.values(), row.features) + model.bias)
+    prove is_margin_of(model, text, number, margin)
+    scores.push(Score { margin, label: row.label })
   })
 
   scores
