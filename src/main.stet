@@ -50,6 +50,28 @@ fn Train.plan(self) -> Plan {
 }
 
 fn train(table: Path, options: Train) {
+  // The model is made of the run's final weights, and the names in the table that it trained on.
+  claim before Model.new(named, weights) {
+    (last dataset.read_labeled returned loaded and identical(loaded, named))
+      and last history.record(examples, _) returned recorded
+      and identical(examples, named.examples)
+      and recorded.ledger.passes.last() is some(pass)
+      and identical(weights, pass.parameters.weights)
+  }
+
+  // The model that's reported is that one, and it's the one that's saved, though not over the
+  // table.
+  claim before report.render(_, shown) { last Model.new returned made and identical(shown, made) }
+  claim before io.save(path, saved, _) {
+    io.is_same_file(path, table) returned false
+      and last report.render(_, shown) returned _
+      and last Model.encode(written) returned text
+      and identical(written, shown)
+      and saved == text.bytes
+  }
+
+  claim never uses files except [files.read, io.save]
+
   out = options.out?.path()
   if out is some(path) and io.is_same_file(path, table) {
     fail error.other("--out would overwrite the table")
