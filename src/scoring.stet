@@ -1,5 +1,6 @@
 // Scores a second table with a run's final weights.
 import math
+import system
 import ./dataset
 import ./logistic
 import ./model { Model }
@@ -62,13 +63,15 @@ pub fn to_csv(scores: [Score]) -> Text {
 pub fn summary(scores: [Score]) -> LogLine? {
   if scores.is_empty() { return none }
 
-  var right = 0, total_loss = 0.0
-  for scored in scores {
+  var right = 0, loss = 0.0
+  for at, scored in scores {
     label = try scored.label
     if scored.prediction() == label { right += 1 }
-    total_loss += logistic.loss(scored.margin, label)
+
+    // This is a running mean, since the total could overflow.
+    loss += (logistic.loss(scored.margin, label) - loss) / F64(at + 1)
   }
 
-  loss = total_loss / F64(scores.size)
-  "{right} of {scores.size} predictions are right, and the loss is {loss.to_fixed(6)}"
+  shown = system.unquoted_line(loss.to_fixed(6))  // Otherwise a long number would be quoted.
+  "{right} of {scores.size} predictions are right, and the loss is {shown}"
 }

@@ -20,3 +20,9 @@ test "a table with no rows has no scores and no summary" {
 test "a label column is checked if it's there" {
   expect score(sample_model(), "a,b,y\n0,0,2\n") fails dataset.Problem.not_a_label(2, "y")
 }
+
+test "the mean loss is finite even if the losses' total isn't" {
+  worst = Score { margin: F64.max_value(), label: false }
+  expect "{summary([worst, worst, worst]) else panic("the rows have labels")}"
+    == "0 of 3 predictions are right, and the loss is {F64.max_value().to_fixed(6)}"
+}
