@@ -38,3 +38,7 @@ test "a table of the wrong shape is refused" {
   expect read_labeled("x, x,y\n1,1,1\n", none) fails csv.ParseError { kind: :duplicate_column, .. }
   expect read_labeled("x,y\n1\n", none) fails csv.ParseError { line: 2, kind: :wrong_cell_count }
 }
+
+test "some of the columns may be named by numbers" {
+  expect read_labeled("0,1,y\n5,6,1\n", none).feature_names == ["0", "1"]
+}

@@ -41,3 +41,14 @@ test "a run whose numbers overflow fails" {
   ]
   expect record(huge, Plan { workers: 1, step, bound: 0, passes: 3 }) fails Overflow { pass: 1 }
 }
+
+test "an overflow names the pass in which it happened" {
+  // The first step overshoots, and the step back is 18 times as long.
+  huge = [
+    Example { features: [1e150], is_positive: true },
+    Example { features: [9e149], is_positive: false },
+  ]
+  expect record(huge, Plan { workers: 1, step: 1e9, bound: 0, passes: 3 }) fails Overflow {
+    pass: 2,
+  }
+}

@@ -64,6 +64,26 @@ test "the worker that --slow names is the one that falls behind" with scenarios 
   })
 }
 
+test "the defaults are those in the README" {
+  expect Train { label: none, slow: [], out: none }.plan()
+    == Plan { workers: 4, step: 0.5, bound: 8, passes: 20, delay: 0s }
+}
+
+// Worker 1 sends at 1 s, 2 s and 3 s, and worker 2 at 2.5 s.
+test "--slow adds to --delay" with scenarios {
+  staleness = """
+    staleness  accepted  rejected
+            0         2         0
+            1         1         0
+            2         1         0
+        total         4         0
+    """
+  with_tool(() => {
+    result = run_command("train table.csv --workers 2 --passes 2 --delay 1s --slow 2=1500ms")
+    expect result.stdout.contains(staleness)
+  })
+}
+
 test "an option that's out of range is refused" with scenarios {
   option = each(
     "--workers 0",

@@ -90,3 +90,13 @@ test "every row of the report agrees with a plain model" (
 test "very stale gradients have rows of their own, in order" {
   expect_exact_tables([2999, 127, 100_003, 1009, 6007, 293], each(0, 12, 40, 1000), 20)
 }
+
+type Finite = F64 where it.is_finite()
+
+test "each weight is printed beside its name, with every digit" (weights: [Finite; 3]) {
+  named = Dataset { label: "y", feature_names: ["b", "a"], examples: [] }
+  printed = weight_table(Model(named, weights.map(weight => F64(weight))))
+  rows = printed.lines()[1..].map(line => line.words().list())
+  expect rows.map(row => row[0]) == ["b", "a", "(bias)"]
+  for at, row in rows { expect row[1].to_float() == weights[at] }
+}

@@ -12,6 +12,11 @@ test "even odds are predicted as 1" {
   expect to_csv(score(sample_model(), "a,b\n0,2\n")) == "row,probability,prediction\n1,0.500000,1\n"
 }
 
+test "odds that are just below even are predicted as 0" {
+  expect to_csv([Score { margin: -1e-9, label: none }])
+    == "row,probability,prediction\n1,0.500000,0\n"
+}
+
 test "a table with no rows has no scores and no summary" {
   scores = score(sample_model(), "a,b,y\n")
   expect scores.is_empty() and summary(scores) is none
