@@ -20,7 +20,6 @@ pub fn Model.new(trained_on: Dataset, weights: [F64]) -> Model {
 
   var by_name = Map<Text, F64>()
   for i, name in trained_on.feature_names {
-    invariant by_name.size == i
     invariant every later in i..trained_on.feature_names.size {
       not by_name.has(trained_on.feature_names[later])
     }

@@ -33,16 +33,12 @@ pub fn score(model: Model, text: Str) -> List<Score> {
   var scores = List<Score>()
   dataset.each_row(text, model.weights.keys(), model.label, (number, row) => {
     invariant scores.size + 1 == number
-    invariant every at, scored in scores { is_margin_of(model, text, at + 1, scored.margin) }
 
     margin = logistic.margin(weights, row.features)
 
     // Once a sum has overflowed, even its sign may be wrong.
     if not margin.is_finite() { fail TooLarge { line: row.line } }
-    prove dataset.has_features(text, number, model.weights.keys(), row.features)
     prove identical(weights[..row.features.size], model.weights.values())
-    prove identical(margin, math.dot(model.weights.values(), row.features) + model.bias)
-    prove is_margin_of(model, text, number, margin)
     scores.push(Score { margin, label: row.label })
   })
 

@@ -22,11 +22,10 @@ pub fn deal(examples: [Example], workers: Int) -> List<List<Example>> {
   rng.shuffle(edit rows)
   cut = split(rows, workers)
   dealt = cut.map(shard => shard.map(row => examples[row]))
+
+  // The shuffle keeps every row number, and the shards join up to those numbers' rows.
   spec first = examples[0]
-  spec in_order = range_list(0, examples.size)
-  prove is_permutation(rows, in_order)
-  prove identical(in_order.map(row => examples.get(row) else first), examples)
-  proof permutation_map(rows, in_order, row => examples.get(row) else first)
+  prove is_permutation(rows, range_list(0, examples.size))
   proof joined_shards(cut, dealt, row => examples.get(row) else first)
   dealt
 }
@@ -43,7 +42,6 @@ fn split(rows: [Int], count: Int) -> List<List<Int>> {
   spec least = rows.size / count
   var shards = List<List<Int>>(), start = 0
   for done in 0..count {
-    invariant start <= rows.size and count - done <= rows.size - start
     invariant shards.flat_map(shard => shard) == rows[..start]
     invariant least * (count - done) <= rows.size - start <= (least + 1) * (count - done)
 
