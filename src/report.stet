@@ -83,6 +83,7 @@ fn tally_row(heading: Str, tally: Tally) -> Row {
   [heading, "{tally.accepted}", "{tally.rejected}"]
 }
 
-fn number_table(header: Row, rows: [Row]) -> Text {
-  unicode.format_table([header] + rows, List.filled(header.size, unicode.Align.right))
+fn number_table(header: Row, take rows: List<Row>) -> Text {
+  rows.insert(0, header)
+  unicode.format_table(rows, List.filled(header.size, unicode.Align.right))
 }
