@@ -59,9 +59,14 @@ fn train(table: Path, options: Train) {
       and identical(weights, pass.parameters.weights)
   }
 
-  // The model that's reported is that one, and it's the one that's saved, though not over the
-  // table.
-  claim before report.render(_, shown) { last Model.new returned made and identical(shown, made) }
+  // The report is of that run and that model.
+  claim before report.render(run, shown) {
+    (last history.record returned recorded and identical(run, recorded))
+      and last Model.new returned made
+      and identical(shown, made)
+  }
+
+  // The model that's saved is the one that's reported, and it's never saved over the table.
   claim before io.save(path, saved, _) {
     io.is_same_file(path, table) returned false
       and last report.render(_, shown) returned _
