@@ -6,6 +6,9 @@
   same amount of work, and a fast worker sends more of it than a slow one. If each worker had to
   send one gradient a pass, the fast ones would either wait, which hides the staleness, or finish
   early and leave the slowest to train alone on its own shard.
+- **Should `score` accept a header that has only numbers?** A model that was trained on columns
+  named `0,1,y` can't score a file headed `0,1`, because a first row of only numbers is taken for a
+  missing header. Any column with a word for its name, such as an id, gets round it.
 
 ## Rules that must always hold
 1. The version rises by exactly one for each gradient applied, and at no other time.

@@ -38,20 +38,58 @@ The exit code is 2 for a mistake in the command line, and 1 if the work can't be
 
 ## What's proved
 
-Of the keeper, for any gradients in any order:
-- The version rises by exactly one for each gradient applied, and never otherwise.
+**The keeper,** for any gradients in any order:
+- It starts at version 0, with zero weights. The version rises by exactly one for each gradient
+  applied, and never otherwise.
 - A gradient is applied exactly when it's within the bound, and its version is newer than any that
   was applied for that worker. Otherwise it's counted as rejected, and the weights don't change.
 - An applied gradient moves each weight by its slope times the base step over one plus the staleness.
 - No worker's gradient for a given version is applied twice.
+- Its count of the gradients received rises by one for each.
 
-Also, cutting the shuffled rows into shards loses none, repeats none and leaves no worker without any.
+That it's set up with your `--step` and `--bound` is only tested.
+
+**The workers:**
+- Every row of the table becomes one example, and is in exactly one shard. No shard is empty, and
+  their sizes differ by at most one.
+- In a run that finishes, each worker ran once, on its own shard.
+- A worker sends each gradient that it computes once, tagged with its own number and with the
+  version of the weights that it was computed from. It goes on until it's told to stop.
+- By the rule for stopping, a worker is done once one gradient from each of the others would
+  complete the last pass.
+
+These stop at the mailbox. It's only tested that each gradient gets from there to the keeper, that
+the reply has the current parameters, and that a run ends, after workers × passes gradients.
+
+**The report:**
+- Every gradient that the keeper was given is counted once, with its worker and the keeper's verdict.
+- Each row by worker, by staleness and by completed pass shows how many of just its own gradients
+  were accepted and rejected, and the total shows them all.
+- Every worker has a row. So does every staleness that occurred, once, from the lowest up.
+
+These stop at the rows' cells. The headings, the layout, the version and loss columns and the
+printed weights are only tested.
+
+**Saving and scoring:**
+- In training, each feature is read from the column that it's named for. The model has the weights
+  from the end of the last pass, each under its feature's name.
+- The model that's saved is the one that the report is made from, and it reads back with every
+  digit. It's saved only after a check has found that `--out` isn't the table.
+- Every row of a scored table gets one score. Its log odds are the bias, plus each weight times the
+  number under that weight's name, in whatever order the columns come.
+
+The claims about tables cover those that are accepted. Which are refused is only tested, and so are
+opening the files and printing log odds as a probability and a prediction. The proofs rely on what
+Stet's libraries claim, and are about calls that return.
 
 ## What's only tested
 
-- That workers tag each gradient with the version that they read, and that each gradient reaches the
-  keeper and the report once. Simulations try many orders of the workers against a plain model, and
-  check at every step that the version counts the gradients applied.
-- The loss and its gradient, the shuffle, the delays, the options, reading tables, saving and scoring.
+Besides what's named above:
+- The run as a whole. Simulations try many orders of the workers against a plain model, and after
+  every step they compare the running keeper's version and weights with the spec's. Another model
+  works out the report's counts from the workers' delays. Scripts run the built program on real threads.
+- The loss and its gradient, how well the shuffle mixes, the delays, the options, reading labels, the
+  accuracy and loss that `score` prints, and that a failed save leaves the old model or the new one.
 
-It's checked at run time that no gradient is from a future version, and that no number has overflowed.
+It's checked at run time that no gradient is from a future version, that the weights and the loss
+are finite after each pass, and that each scored row's log odds are finite.
