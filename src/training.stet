@@ -102,6 +102,12 @@ fn work(worker: Size, shard: [Example], delay: Duration, first: Parameters) {
     send.calls.size == compute.calls.size and last send returned none
   }
 
+  // It holds each gradient for its own delay, on the timer that doesn't round to milliseconds.
+  claim before Timer.sleep(time) {
+    time == delay and Timer.sleep.calls.size + 1 == compute.calls.size
+  }
+  claim before send(_) { delay <= 0s or Timer.sleep.calls.size == compute.calls.size }
+
   var parameters = copy first
   loop {
     slopes = compute(parameters.weights, shard)
