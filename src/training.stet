@@ -106,6 +106,7 @@ fn work(worker: Size, shard: [Example], delay: Duration, first: Parameters) {
   claim before Timer.sleep(time) {
     time == delay and Timer.sleep.calls.size + 1 == compute.calls.size
   }
+
   claim before send(_) { delay <= 0s or Timer.sleep.calls.size == compute.calls.size }
 
   var parameters = copy first
@@ -113,7 +114,7 @@ fn work(worker: Size, shard: [Example], delay: Duration, first: Parameters) {
     slopes = compute(parameters.weights, shard)
 
     // The delay has to come between the read and the send, or it wouldn't make the gradient stale.
-    if delay > 0s and tasks.sleep(delay) is not :woke { fail NoAnswer {} }
+    if delay > 0s and Timer.sleep(delay) is not :woke { fail NoAnswer {} }
     parameters = send(Gradient { worker, version: parameters.version, slopes }) else return
   }
 }
