@@ -153,6 +153,15 @@ test "the weights are reported even if they can't be saved" with scenarios {
   })
 }
 
+test "a failed save is reported even if nobody reads the report" with scenarios {
+  with_tool(() => {
+    process = start_command("{one_step} --out gone/model.json")
+    process.close_output()
+    expect process.wait_for_exit(1m) == 1
+    expect process.stderr() == "stale: \"gone/model.json\": no such file or folder\n"
+  })
+}
+
 test "--out never overwrites the table" with scenarios {
   with_tool(() => {
     before = read_file("table.csv")

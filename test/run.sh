@@ -33,5 +33,12 @@ expect_text err '4 of 4 predictions are right'
 expect_exit 1 "$PROGRAM" train missing
 expect_text err 'no such file or folder'
 
+# If both the model and the report are lost, it says so of each.
+if [ -c /dev/full ]; then
+  expect_exit 1 sh -c '"$PROGRAM" train table.csv --out gone/model.json > /dev/full'
+  expect_text err '"gone/model.json": no such file or folder'
+  expect_text err '"standard output": the disk is full'
+fi
+
 expect_exit 0 "$PROGRAM" --help
 expect_text out usage
