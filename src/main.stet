@@ -75,6 +75,10 @@ fn train(table: Path, options: Train) {
       and saved == text.bytes
   }
 
+  // Nothing hides a failed save. `with_stdout` would, since it ends the program at a closed pipe.
+  claim every io.save failed problem { fails io.Error(reported) and reported == problem }
+  claim before io.with_stdout(_) { io.save never failed }
+
   claim never uses files except [files.read, io.save]
 
   out = options.out?.path()
