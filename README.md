@@ -75,7 +75,8 @@ printed weights are only tested.
 - In training, each feature is read from the column that it's named for. The model has the weights
   from the end of the last pass, each under its feature's name.
 - The model that's saved is the one that the report is made from, and it reads back with every
-  digit. It's saved only after a check has found that `--out` isn't the table.
+  digit. It's saved only after a check has found that `--out` isn't the table. If the save fails,
+  so does the run, with the save's error.
 - Every row of a scored table gets one score. Its log odds are the bias, plus each weight times the
   number under that weight's name, in whatever order the columns come.
 

@@ -100,7 +100,10 @@ fn train(table: Path, options: Train) {
   // weights.
   if out is some(path) {
     io.save(path, trained.encode()) catch e {
-      io.with_stdout(add => add(text))
+      io.write_stdout(text) catch lost {
+        if lost.reason is not :closed { Log.line("stale: {lost}") }
+      }
+
       fail e
     }
   }
