@@ -52,3 +52,14 @@ test "an overflow names the pass in which it happened" {
     pass: 2,
   }
 }
+
+// One step makes each weight 1e308. The first row's log odds are then -5e307, so it's badly wrong,
+// but their sum begins with 2e308.
+test "a run fails if a row's log odds overflow, though the weights don't" {
+  rows = [
+    Example { features: [2.0, -1.5, -1.5], is_positive: true },
+    Example { features: [2.0, 5.5, 5.5], is_positive: true },
+  ]
+  plan = Plan { workers: 1, step: 1e308, bound: 0, passes: 1 }
+  expect record(rows, plan) fails Overflow { pass: 1 }
+}
