@@ -36,3 +36,26 @@ test "the gradient is the slope of the loss" (rows: Rows, start: [i8; 3]) {
     expect ((mean_loss(above, examples) - mean_loss(below, examples)) / 2e-5 - slope).abs() < 1e-6
   }
 }
+
+type Multiple = Int where -7 <= it <= 7
+type Small = Int where -2 <= it <= 2
+
+// A sum overflows once it reaches 8 units. The true log odds are worked out in whole units.
+test "an overflow never passes for a finite loss or gradient that's wrong" (
+  units: [Multiple; 4],
+  row: [Small; 3],
+  is_positive: Bool,
+) {
+  unit = F64(2).powi(1021)
+  weights = units.map(count => F64(count) * unit)
+  examples = [Example { features: row.map(feature => F64(feature)), is_positive }]
+  odds = F64(units[0] * row[0] + units[1] * row[1] + units[2] * row[2] + units[3]) * unit
+
+  found = mean_loss(weights, examples)
+  if found.is_finite() { expect found == loss(odds, is_positive) }
+
+  bias_slope = gradient(weights, examples)[3]
+  if bias_slope.is_finite() {
+    expect bias_slope == probability(odds) - F64(Int(is_positive))
+  }
+}
