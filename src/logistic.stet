@@ -3,11 +3,13 @@ import math
 
 pub data Example { features: List<F64>, is_positive: Bool }
 
-// The log of the odds that a row is positive.
+// The log of the odds that a row is positive. Once a sum has overflowed, even its sign may be
+// wrong, so the result is then NaN, which carries through to the loss and the gradient.
 pub fn margin(weights: [F64], features: [F64]) -> F64 {
   require weights.size == features.size + 1
 
-  math.dot(weights[..features.size], features) + weights[features.size]
+  sum = math.dot(weights[..features.size], features) + weights[features.size]
+  if sum.is_finite() { sum } else { F64.nan() }
 }
 
 pub fn probability(margin: F64) -> F64 { 1.0 / (1.0 + (-margin).exp()) }

@@ -35,8 +35,6 @@ pub fn score(model: Model, text: Str) -> List<Score> {
     invariant scores.size + 1 == number
 
     margin = logistic.margin(weights, row.features)
-
-    // Once a sum has overflowed, even its sign may be wrong.
     if not margin.is_finite() { fail TooLarge { line: row.line } }
     prove identical(weights[..row.features.size], model.weights.values())
     scores.push(Score { margin, label: row.label })
