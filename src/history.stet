@@ -3,6 +3,7 @@ import parallel
 import ./keeper { Keeper, Parameters }
 import ./ledger { Ledger }
 import ./logistic { Example }
+import ./shards
 import ./training { Plan }
 
 // `losses` has the loss at the end of each of the ledger's passes.
@@ -19,6 +20,9 @@ pub Overflow is Shown {
 // Trains on the examples, and returns what happened.
 pub fn record(examples: [Example], plan: Plan) -> History {
   require plan.workers <= examples.size
+
+  // It's the whole table that's dealt to the workers.
+  claim before shards.deal(table, count) { identical(table, examples) and count == plan.workers }
 
   // The ledger has an entry for every gradient that the keeper was given.
   claim if succeeds {

@@ -132,7 +132,12 @@ fn compute(weights: [F64], shard: [Example]) -> List<F64> {
 }
 
 fn send(take gradient: Gradient) -> Parameters? {
+  // The mailbox gets this very gradient, once, and the worker gets its reply.
   claim mailbox.call.calls.size == 1
+  claim before mailbox.call<Gradient, Parameters?>(request: sent) { identical(sent, gradient) }
+  claim if succeeds {
+    last mailbox.call<Gradient, Parameters?> returned reply and identical(result, reply)
+  }
 
   mailbox.call(Inbox, gradient)
 }
