@@ -45,5 +45,6 @@
 - If the weights or the loss overflow, the run fails, and reports and saves nothing. So it does if a
   row's log odds overflow, in a gradient that's applied or at the end of a pass.
 - `--out` never overwrites the table, and leaves either the old model or the new one. If it can't be
-  saved, the report is still printed, and the run says why and exits with 1, even if nobody reads the report.
+  saved, the report is still printed, and the run says why and exits with 1, even if nobody reads
+  the report.
 - A probability of one half or more is predicted as 1. If any row can't be scored, no scores are printed.

@@ -29,7 +29,8 @@ and by worker, and the final weights. The timing is real, so two runs can differ
 
 Use `--delay` with `--slow` on a small table, or the fast workers will do the whole run while the slow
 one holds its first gradient. N equal workers have a staleness of about N - 1, so a lower bound can
-shut some of them out altogether. Each wait runs over by about 0.1 ms, so keep `--delay` at 1 ms or more.
+shut some of them out altogether. Each wait runs over by about 0.1 ms, so keep `--delay` at 1 ms
+or more.
 
 `score` prints `row,probability,prediction` as CSV. It finds the features by name, and ignores other
 columns. If the label column is there too, it prints the accuracy and the loss on standard error.
@@ -55,7 +56,8 @@ That it's set up with your `--step` and `--bound` is only tested.
 - In a run that finishes, each worker ran once, on its own shard.
 - A worker sends each gradient that it computes once, tagged with its own number and with the
   version of the weights that it was computed from. It goes on until it's told to stop.
-- Between computing a gradient and sending it, a worker with a delay waits once, for that delay.
+- Between computing a gradient and sending it, a worker waits once, for the delay that it was given.
+  That this is your `--delay` plus its `--slow` is only tested.
 - By the rule for stopping, a worker is done once one gradient from each of the others would
   complete the last pass.
 
@@ -90,8 +92,9 @@ Besides what's named above:
 - The run as a whole. Simulations try many orders of the workers against a plain model, and after
   every step they compare the running keeper's version and weights with the spec's. Another model
   works out the report's counts from the workers' delays. Scripts run the built program on real threads.
-- The loss and its gradient, how well the shuffle mixes, how long the waits really last, the options, reading labels, the
-  accuracy and loss that `score` prints, and that a failed save leaves the old model or the new one.
+- The loss and its gradient, how well the shuffle mixes, how long the waits really last, the options,
+  reading labels, the accuracy and loss that `score` prints, and that a failed save leaves the old
+  model or the new one.
 
 It's checked at run time that no gradient is from a future version, that the weights and the loss
 are finite after each pass, and that each scored row's log odds are finite.
