@@ -35,6 +35,9 @@ or more.
 `score` prints `row,probability,prediction` as CSV. It finds the features by name, and ignores other
 columns. If the label column is there too, it prints the accuracy and the loss on standard error.
 
+Both commands refuse a table that repeats a column's name, or has a space outside a cell's quotes, as
+in `"a", "b"`. They also refuse a first row of only numbers, since it can't be told from a missing header.
+
 The exit code is 2 for a mistake in the command line, and 1 if the work can't be done.
 
 ## What's proved
