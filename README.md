@@ -32,6 +32,11 @@ one holds its first gradient. N equal workers have a staleness of about N - 1, s
 shut some of them out altogether. Each wait runs over by about 0.1 ms, so keep `--delay` at 1 ms
 or more.
 
+If any worker ends the run with no accepted gradient, `train` says so on standard error, and counts
+the rows in those workers' shards. The report, the model and the exit code are as usual.
+
+    stale: warning: 7 of 16 workers had every gradient rejected, so 28 of 60 rows were never learned from
+
 `score` prints `row,probability,prediction` as CSV. It finds the features by name, and ignores other
 columns. If the label column is there too, it prints the accuracy and the loss on standard error.
 
@@ -75,6 +80,14 @@ the reply has the current parameters, and that a run ends, after workers × pass
 
 These stop at the rows' cells. The headings, the layout, the version and loss columns and the
 printed weights are only tested.
+
+**The warning:**
+- A run that gets as far as a report warns exactly when some worker had no gradient accepted. It
+  does so once, before it saves the model or prints the report.
+- The warning counts just those workers, out of all of them, and the rows in the shards that they
+  worked on, out of the whole table's.
+
+Putting those four counts into words is only tested.
 
 **Saving and scoring:**
 - In training, each feature is read from the column that it's named for. The model has the weights

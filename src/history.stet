@@ -6,8 +6,9 @@ import ./logistic { Example }
 import ./shards
 import ./training { Plan }
 
-// `losses` has the loss at the end of each of the ledger's passes.
-pub data History { ledger: Ledger, losses: List<F64> }
+// `losses` has the loss at the end of each of the ledger's passes, and `shard_sizes` has the number
+// of rows that each of its workers had.
+pub data History { ledger: Ledger, losses: List<F64>, shard_sizes: List<Int> }
 
 pub data Overflow { pass: Int }
 
@@ -40,8 +41,15 @@ pub fn record(examples: [Example], plan: Plan) -> History {
       and identical(read, after)
   }
 
+  // The shards' sizes are the run's, and cover the table.
+  claim if succeeds {
+    result.shard_sizes.sum() == examples.size
+      and last training.run returned sizes
+      and identical(result.shard_sizes, sizes)
+  }
+
   var counted = Ledger(plan.workers)
-  training.run(examples, plan, (gradient, verdict, after) => {
+  shard_sizes = training.run(examples, plan, (gradient, verdict, after) => {
     counted.add(gradient.worker, verdict, after)
   })
 
@@ -55,7 +63,7 @@ pub fn record(examples: [Example], plan: Plan) -> History {
     }
   }
 
-  History { ledger: counted, losses }
+  History { ledger: counted, losses, shard_sizes }
 }
 
 pub fn History.final_parameters(self) -> Parameters {

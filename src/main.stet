@@ -49,6 +49,20 @@ fn Train.plan(self) -> Plan {
   }
 }
 
+fn warn(warning: report.Warning) {
+  claim Log.line.calls.size == 1
+
+  Log.line("stale: warning: {warning}")
+}
+
+// The run's warning has been given if it has one, and none has if it doesn't.
+spec fn has_warned() -> Bool {
+  last report.warning returned found and match found {
+    some(warning) => warn.calls.size == 1 and warn(warning) called
+    none => warn never called
+  }
+}
+
 fn train(table: Path, options: Train) {
   // The model is made of the run's final weights, and the names in the table that it trained on.
   claim before Model.new(named, weights) {
@@ -79,6 +93,14 @@ fn train(table: Path, options: Train) {
   claim every io.save failed problem { fails io.Error(reported) and reported == problem }
   claim before io.with_stdout(_) { io.save never failed }
 
+  // The run's warning, if it has one, is printed before anything that could end the program.
+  claim before report.warning(run) {
+    last history.record returned recorded and identical(run, recorded)
+  }
+
+  claim before io.save(_, _, _) { has_warned() }
+  claim before io.with_stdout(_) { has_warned() }
+
   claim never uses files except [files.read, io.save]
 
   out = options.out?.path()
@@ -95,6 +117,9 @@ fn train(table: Path, options: Train) {
   recorded = history.record(loaded.examples, options.plan())
   trained = Model(loaded, recorded.final_parameters().weights)
   text = report.render(recorded, trained)
+
+  // This comes first, since a failed save or a closed pipe ends the run.
+  if report.warning(recorded) is some(warning) { warn(warning) }
 
   // No run can be repeated exactly, so neither a closed pipe nor a failed save may lose the
   // weights.

@@ -2,6 +2,7 @@ import random
 import sim
 import ./dataset { Dataset }
 import ./logistic { Example }
+import ./shards
 import ./training { Plan }
 
 const table = Dataset {
@@ -35,7 +36,20 @@ fn counts(arrived: [Arrival]) -> Text {
   "{arrived.count(each => each.is_accepted)} {arrived.count(each => not each.is_accepted)}"
 }
 
-// Compares every cell of the three tables of counts with what `arrivals` gives.
+// Strikes off each worker that had a gradient accepted, and counts what's left.
+fn expected_warning(arrived: [Arrival], workers: Int) -> Warning? {
+  dealt = shards.deal(table.examples, workers)
+  var unused =
+    Map.of(List.filled_by(workers, worker => worker), worker => (worker, dealt[worker].size))
+  for arrival in arrived {
+    if arrival.is_accepted { _ = unused.swap_remove(arrival.worker) }
+  }
+
+  if unused.is_empty() { return none }
+  Warning { shut_out: unused.size, workers, unused_rows: unused.values().sum(), rows: 6 }
+}
+
+// Compares the warning, and every cell of the three tables of counts, with what `arrivals` gives.
 fn expect_exact_tables(holds: [Int], bound: Int, passes: Int) {
   sim.set_max_delay(0ms)
   workers = holds.size
@@ -66,6 +80,7 @@ fn expect_exact_tables(holds: [Int], bound: Int, passes: Int) {
   expected.extend(["", "feature weight", "x 1", "(bias) 2"])
   printed = render(recorded, Model(table, [1.0, 2.0]))
   expect printed.lines().map(line => line.words().list().join(" ")) == expected
+  expect warning(recorded) == expected_warning(arrived, workers)
 }
 
 // No two workers send at the same moment, since each hold is a prime above the number of gradients.
@@ -89,6 +104,12 @@ test "every row of the report agrees with a plain model" (
 // The stalenesses first appear out of order, and reach above 100.
 test "very stale gradients have rows of their own, in order" {
   expect_exact_tables([2999, 127, 100_003, 1009, 6007, 293], each(0, 12, 40, 1000), 20)
+}
+
+// The shards have 1, 1, 2 and 2 rows, so it matters which of the workers are shut out.
+test "the warning counts the rows of just the workers that were shut out" {
+  holds = List.filled_by(4, _ => each(127, 100_003))
+  expect_exact_tables(List.filled_by(4, worker => holds[worker] + 2 * worker), each(0, 1, 3), 3)
 }
 
 type Finite = F64 where it.is_finite()

@@ -11,6 +11,7 @@ pub fn deal(examples: [Example], workers: Int) -> List<List<Example>> {
   // Each worker has a shard, and together they have every row of the table once.
   claim result.size == workers
   claim is_permutation(result.flat_map(shard => shard), examples)
+  claim result.sum(shard => shard.size) == examples.size
 
   // No shard is empty, or has two rows more than another.
   claim every shard in result { not shard.is_empty() }
@@ -27,6 +28,7 @@ pub fn deal(examples: [Example], workers: Int) -> List<List<Example>> {
   spec first = examples[0]
   prove is_permutation(rows, range_list(0, examples.size))
   proof joined_shards(cut, dealt, row => examples.get(row) else first)
+  proof sum_by_pieces(dealt.flat_map(shard => shard), dealt, _ => 1)
   dealt
 }
 

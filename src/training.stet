@@ -36,16 +36,27 @@ shared port Server = Keeper { submit, parameters, received }
 
 // A pass is as many gradients as there are workers, whoever sent them. Every worker sends at least
 // one, and the run waits for all that were begun. `observe` is called in the keeper's task after
-// each gradient, with the parameters that it left.
-pub fn run(examples: [Example], plan: Plan, observe: fn(Gradient, Verdict, Parameters)) {
+// each gradient, with the parameters that it left. Returns the number of rows in each worker's
+// shard.
+pub fn run(
+  examples: [Example],
+  plan: Plan,
+  observe: fn(Gradient, Verdict, Parameters),
+) -> List<Int> {
   require plan.workers <= examples.size
+
+  claim if succeeds { last run_tasks returned sizes and identical(result, sizes) }
 
   with Server = Keeper(examples[0].features.size + 1, plan.step, plan.bound) {
     run_tasks(examples, plan, observe)
   }
 }
 
-fn run_tasks(examples: [Example], plan: Plan, observe: fn(Gradient, Verdict, Parameters)) {
+fn run_tasks(
+  examples: [Example],
+  plan: Plan,
+  observe: fn(Gradient, Verdict, Parameters),
+) -> List<Int> {
   // Each worker runs once, on the shard that it was dealt from this table.
   claim if succeeds { work.calls.size == plan.workers }
   claim if succeeds {
@@ -59,6 +70,15 @@ fn run_tasks(examples: [Example], plan: Plan, observe: fn(Gradient, Verdict, Par
         and dealt.get(worker) is some(own)
         and identical(shard, own)
     }
+  }
+
+  // The sizes are those of the shards that the workers had, and add up to the table's.
+  claim if succeeds {
+    result.size == plan.workers and result.sum() == examples.size
+  }
+
+  claim if succeeds {
+    every work(worker, shard, _, _) returned _ { result.get(worker) == shard.size }
   }
 
   dealt = shards.deal(examples, plan.workers)
@@ -80,6 +100,8 @@ fn run_tasks(examples: [Example], plan: Plan, observe: fn(Gradient, Verdict, Par
       },
     )
   }
+
+  dealt.map(shard => shard.size)
 }
 
 fn work(worker: Size, shard: [Example], delay: Duration, first: Parameters) {

@@ -44,7 +44,7 @@ fn keeper_follows_spec(plan: Plan) -> Bool {
 
 fn expect_rules_to_hold(plan: Plan) {
   with Server = Keeper(3, plan.step, plan.bound) {
-    always(
+    _ = always(
       () => keeper_follows_spec(plan),
       () => simulate(() => run_tasks(examples, plan, observe)),
     )
@@ -107,7 +107,7 @@ test "a slow worker doesn't hold up a fast one, and its gradients are staler" {
   sim.set_max_delay(0ms)
   extra_delays: Map<Size, Duration> = Map.of_pairs([(1, 23ms)])
   plan = Plan { workers: 2, step: 0.5, bound: 2, passes: 4, delay: 10ms, extra_delays }
-  run(examples, plan, observe)
+  _ = run(examples, plan, observe)
 
   events = Seen.all()
   expect events.map(event => event.gradient.worker) == [0, 0, 0, 1, 0, 0, 0, 1]
@@ -116,7 +116,7 @@ test "a slow worker doesn't hold up a fast one, and its gradients are staler" {
 }
 
 test "one worker does plain gradient descent" {
-  run(examples, Plan { workers: 1, step: 0.5, bound: 0, passes: 20 }, observe)
+  _ = run(examples, Plan { workers: 1, step: 0.5, bound: 0, passes: 20 }, observe)
   var weights: List<F64> = [0.0, 0.0, 0.0]
   for event in Seen.all() {
     for i, slope in logistic.gradient(weights, examples) { weights[i] -= 0.5 * slope }

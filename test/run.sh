@@ -26,6 +26,7 @@ expect_text out 'total        80         0'
 expect_exit 0 "$PROGRAM" train table.csv --workers 2 --bound 2 --slow 2=3s --out model.json
 expect_text out '     1        39         0'
 expect_text out '     2         0         1'
+expect_text err 'stale: warning: 1 of 2 workers had every gradient rejected, so 2 of 4 rows were'
 
 expect_exit 0 "$PROGRAM" score model.json table.csv
 expect_text err '4 of 4 predictions are right'
@@ -38,6 +39,11 @@ if [ -c /dev/full ]; then
   expect_exit 1 sh -c '"$PROGRAM" train table.csv --out gone/model.json > /dev/full'
   expect_text err '"gone/model.json": no such file or folder'
   expect_text err '"standard output": the disk is full'
+
+  # A warning that can't be printed costs neither the model nor the report.
+  expect_exit 0 sh -c '"$PROGRAM" train table.csv --bound 0 --passes 1 --out kept.json 2> /dev/full'
+  expect_text out 'total         1         3'
+  expect_text kept.json bias
 fi
 
 expect_exit 0 "$PROGRAM" --help
