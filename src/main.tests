@@ -275,3 +275,16 @@ test "a file that can't be scored prints no scores, and says why" with scenarios
     expect swapped.exit_code == 1 and swapped.stderr.contains("isn't a saved model")
   })
 }
+
+const half_x = `{"label":"y","weights":{"x":0.5},"bias":0}`
+
+test "a blank line in a table of one column is refused, as a missing value" with scenarios {
+  refusal = failure("line 3: a blank line in a table of one column is a missing value")
+  with_tool(() => {
+    write_file("model.json", half_x)
+    write_file("features.csv", "x\n2\n\n-2\n")
+    write_file("labels.csv", "y\n1\n\n0\n")
+    expect run_command("score model.json features.csv") == refusal
+    expect run_command("train labels.csv --workers 1") == refusal
+  })
+}
