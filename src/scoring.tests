@@ -31,3 +31,44 @@ test "the mean loss is finite even if the losses' total isn't" {
   expect "{summary([worst, worst, worst]) else panic("the rows have labels")}"
     == "0 of 3 predictions are right, and the loss is {F64.max_value().to_fixed(6)}"
 }
+
+table Blank | text: Str {
+  empty     | ""
+  space     | " "
+  tab       | "\t"
+  mixed     | " \t  "
+}
+
+type Line = number(i8) | blank(Blank)
+
+// The scores are pasted beside the table, so each has to be on the line of its own number.
+test "a table of one column is scored line for line, or refused at its first gap" (
+  first_lines: List<Line>,
+  last: i8,
+  is_quoted: Bool,
+) {
+  ending = each("\n", "\r\n")
+  lines = first_lines + [Line.number(last)]
+  var text = "x"
+  for line in lines {
+    text.add(ending)
+    match line {
+      :number(number) => text.add(if is_quoted { "\"{number}\"" } else { "{number}" })
+      :blank(blank) => text.add(blank.text)
+    }
+  }
+
+  scores = score(
+    Model { label: "y", weights: Map.of_pairs([("x", 1.0)]), bias: 0.0 },
+    text,
+  ) catch e {
+    gap = lines.find_where(line => line is :blank(_)) else panic("a full table was refused")
+    expect "{e}".starts_with("line {gap + 2}:")
+    return
+  }
+
+  expect scores.size == lines.size
+  for at, line in lines {
+    expect line is :number(number) and scores[at].margin == F64(number)
+  }
+}
