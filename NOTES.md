@@ -23,7 +23,9 @@
 - The warning about shut-out workers comes before the save and the report, so neither can lose it.
   Its wording is the same for a count of 1.
 - A table is refused if a feature isn't a finite number, or a label isn't 0 or 1. For training, every
-  column needs a name. Empty lines are ignored, and so are spaces around a name or a number.
+  column needs a name. Spaces around a name or a number are ignored.
+- If a table of one column has a blank line among its rows, the first such line is reported ahead of
+  any other fault in its rows.
 - In `score`, a label isn't known if its cell is empty or only spaces, quoted or not. One that's a
   tab is refused, like any other. `train` refuses a label that isn't known.
 - If the weights or the loss overflow, the run fails, and reports and saves nothing. So it does if a

@@ -43,6 +43,9 @@ columns. If the label column is there too, it prints the accuracy and the loss o
 Both commands refuse a table that repeats a column's name, or has a space outside a cell's quotes, as
 in `"a", "b"`. They also refuse a first row of only numbers, since it can't be told from a missing header.
 
+In a table of one column, a blank line between the header and the last row is a missing value, and
+both commands refuse it. A blank line is one that's empty, or has only spaces and tabs, outside quotes.
+
 The exit code is 2 for a mistake in the command line, and 1 if the work can't be done.
 
 ## What's proved

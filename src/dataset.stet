@@ -1,5 +1,6 @@
 // Reads a CSV table of numeric features, whose first row names its columns.
 import csv
+import ./blank_lines
 import ./logistic { Example }
 
 pub data Dataset { label: Text, feature_names: List<Text>, examples: List<Example> }
@@ -9,6 +10,7 @@ pub type Problem =
   | no_header
   | unnamed_column(number: Int)
   | missing_column(name: Text)
+  | blank_line(line: Int)
   | not_a_number(line: Int, column: Text)
   | not_a_label(line: Int, column: Text)
 
@@ -19,6 +21,7 @@ pub Problem is Shown {
       :no_header => "the first row has only numbers, but has to name the columns"
       :unnamed_column(number) => "column {number} has no name"
       :missing_column(name) => "there's no column named {name}"
+      :blank_line(line) => "line {line}: a blank line in a table of one column is a missing value"
       :not_a_number(line, column) => "line {line}: column {column} needs a finite number"
       :not_a_label(line, column) => "line {line}: column {column} needs a label of 0 or 1"
     }
@@ -157,6 +160,12 @@ fn open(text: Str) -> csv.Reader {
 
   // Otherwise a table with no header would quietly lose its first row.
   if reader.names.all(name => name.to_float() is not none) { fail Problem.no_header }
+
+  // The reader would skip it, and every later row would move up by one.
+  if reader.names.size == 1 and blank_lines.first_gap(text) is some(line) {
+    fail Problem.blank_line(line)
+  }
+
   reader
 }
 
