@@ -288,3 +288,38 @@ test "a blank line in a table of one column is refused, as a missing value" with
     expect run_command("train labels.csv --workers 1") == refusal
   })
 }
+
+test "a line of spaces in a wider table is ignored" with scenarios {
+  report = """
+    pass  accepted  rejected  version      loss
+       1         1         0        1  0.474077
+
+    staleness  accepted  rejected
+            0         1         0
+        total         1         0
+
+    worker  accepted  rejected
+         1         1         0
+
+    feature  weight
+    x        0.5
+    (bias)   0
+
+    """
+  with_tool(() => {
+    write_file("spaced.csv", "x,y\n1,1\n  \n-1,0\n")
+    expect run_command("train spaced.csv --workers 1 --passes 1 --step 1 --out model.json")
+      == CommandResult { stdout: report }
+    expect run_command("score model.json spaced.csv").stdout
+      == "row,probability,prediction\n1,0.622459,1\n2,0.377541,0\n"
+  })
+}
+
+test "blank lines around a table of one column are ignored" with scenarios {
+  with_tool(() => {
+    write_file("model.json", half_x)
+    write_file("spaced.csv", " \nx\n2\n-2\n\n \t\n")
+    expect run_command("score model.json spaced.csv")
+      == CommandResult { stdout: "row,probability,prediction\n1,0.731059,1\n2,0.268941,0\n" }
+  })
+}
