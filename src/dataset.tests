@@ -1,3 +1,5 @@
+import ./helpers { Blank }
+
 test "the label is in the last column, unless another is named" {
   text = "a, b ,c\r\n1,-2.5e1, 0\r\n\r\n0.0,\"4\",1\r\n"
   expect read_labeled(text, none) == Dataset {
@@ -41,4 +43,56 @@ test "a table of the wrong shape is refused" {
 
 test "some of the columns may be named by numbers" {
   expect read_labeled("0,1,y\n5,6,1\n", none).feature_names == ["0", "1"]
+}
+
+data SpacedRow { above: List<Blank>, feature: i8, is_positive: Bool }
+
+test "blank lines never change a wider table's rows, but count as lines" (
+  above_header: List<Blank>,
+  first: SpacedRow,
+  others: List<SpacedRow>,
+  below: List<Blank>,
+  has_mark: Bool,
+) {
+  ending = each("\n", "\r\n")
+
+  // The second name only seems to have a blank line, since that's inside quotes.
+  name = each("x", "a\"{ending} \t{ending}b")
+  heading = if name == "x" { name } else { "\"{name.replace("\"", "\"\"")}\"" }
+
+  var lines: List<Text> = above_header.map(blank => blank.text), expected = List<Row>()
+  for line in "{heading},y".lines() { lines.push(line) }
+  for row in [first] + others {
+    for blank in row.above { lines.push(blank.text) }
+    lines.push("{row.feature},{Int(row.is_positive)}")
+    expected.push(Row { line: lines.size, features: [F64(row.feature)], label: row.is_positive })
+  }
+
+  for blank in below { lines.push(blank.text) }
+  text = (if has_mark { "\u{feff}" } else { "" }) + lines.join(ending)
+
+  expect read_labeled(text, none) == Dataset {
+    label: "y",
+    feature_names: [name],
+    examples: expected.map(row => Example {
+      features: row.features,
+      is_positive: row.label == true,
+    }),
+  }
+
+  var visited = List<Row>()
+  each_row(text, [name], "y", (number, row) => {
+    visited.push(row)
+    expect number == visited.size
+  })
+
+  expect visited == expected
+}
+
+test "a quoted cell of spaces isn't a blank line" {
+  line = each("\"\"", "\" \"")
+  expect read_labeled("x,y\n \n{line}\n1,1\n", none) fails csv.ParseError {
+    line: 3,
+    kind: :wrong_cell_count,
+  }
 }

@@ -1,3 +1,5 @@
+import ./helpers { Blank }
+
 fn sample_model() -> Model {
   Model { label: "y", weights: Map.of_pairs([("a", 2.0), ("b", -0.5)]), bias: 1.0 }
 }
@@ -30,13 +32,6 @@ test "the mean loss is finite even if the losses' total isn't" {
   worst = Score { margin: F64.max_value(), label: false }
   expect "{summary([worst, worst, worst]) else panic("the rows have labels")}"
     == "0 of 3 predictions are right, and the loss is {F64.max_value().to_fixed(6)}"
-}
-
-table Blank | text: Str {
-  empty     | ""
-  space     | " "
-  tab       | "\t"
-  mixed     | " \t  "
 }
 
 type Line = number(i8) | blank(Blank)
