@@ -43,8 +43,9 @@ columns. If the label column is there too, it prints the accuracy and the loss o
 Both commands refuse a table that repeats a column's name, or has a space outside a cell's quotes, as
 in `"a", "b"`. They also refuse a first row of only numbers, since it can't be told from a missing header.
 
-In a table of one column, a blank line between the header and the last row is a missing value, and
-both commands refuse it. A blank line is one that's empty, or has only spaces and tabs, outside quotes.
+A blank line is one that's empty, or has only spaces and tabs, outside quotes. In a table of one
+column, one between the header and the last row is a missing value, and both commands refuse it. All
+others are ignored. They get no row number, but count in the line numbers of messages.
 
 The exit code is 2 for a mistake in the command line, and 1 if the work can't be done.
 
@@ -101,9 +102,12 @@ Putting those four counts into words is only tested.
 - Every row of a scored table gets one score. Its log odds are the bias, plus each weight times the
   number under that weight's name, in whatever order the columns come.
 
-The claims about tables cover those that are accepted. Which are refused is only tested, and so are
-opening the files and printing log odds as a probability and a prediction. The proofs rely on what
-Stet's libraries claim, and are about calls that return.
+The claims about tables cover those that are accepted. They count as rows what the CSV library finds
+once the blank lines are emptied, and it's proved that nothing else in the text is changed. It's only
+tested that adding blank lines leaves the rows as they were, and which tables are refused, such as
+one of one column with a gap. So are the line numbers in messages, opening the files, and printing log
+odds as a probability and a prediction. The proofs rely on what Stet's libraries claim, and are about
+calls that return.
 
 ## What's only tested
 

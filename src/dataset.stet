@@ -28,9 +28,13 @@ pub Problem is Shown {
   }
 }
 
-// The cells of each row of a CSV text, beginning with its header.
+// The cells of each row of a CSV text, beginning with its header. A blank line isn't a row.
 pub spec fn cells_in(text: Str) -> List<List<List<u8>>> {
-  csv.table_of(csv.without_bom(text.bytes, true), ',')
+  csv_cells(blank_lines.with_blanks_empty(text))
+}
+
+spec fn csv_cells(text: [u8]) -> List<List<List<u8>>> {
+  csv.table_of(csv.without_bom(text, true), ',')
 }
 
 // Whether the text's row has this number in the column with this name. The header is row 0.
@@ -72,7 +76,8 @@ pub fn read_labeled(text: Str, label_name: Str?) -> Dataset {
       and not result.feature_names.has(result.label)
   }
 
-  var reader = open(text)
+  emptied = blank_lines.emptied(text)
+  var reader = open(emptied else text)
   names = copy reader.names
   if names.find_where(name => name.is_empty()) is some(column) {
     fail Problem.unnamed_column(column + 1)
@@ -85,9 +90,13 @@ pub fn read_labeled(text: Str, label_name: Str?) -> Dataset {
 
   feature_columns = List.filled_by(names.size, column => column).filter(at => at != label_column)
   feature_names = feature_columns.map(column => names[column])
+
+  // Without this step, the claim about the number of features takes a long search.
+  prove feature_names.size == names.size - 1
+
   var examples = List<Example>()
   while reader.next() {
-    invariant is_after_row(reader, text, examples.size)
+    invariant is_after_row(reader, cells_in(text), examples.size)
     invariant every at, example in examples {
       has_features(text, at + 1, feature_names, example.features)
     }
@@ -108,7 +117,8 @@ pub data Row { line: Int, features: List<F64>, label: Bool? }
 // Passes `visit` each row and its number, from 1. It has its features in the order of
 // `feature_names`, and its label if the table has that column. Other columns may hold anything.
 pub fn each_row<E>(text: Str, feature_names: [Text], label_name: Str, visit: fn(Int, Row) fails E) {
-  var reader = open(text)
+  emptied = blank_lines.emptied(text)
+  var reader = open(emptied else text)
   var columns = Map<Text, Int>()
   for column, name in reader.names {
     invariant every known, at in columns {
@@ -127,7 +137,7 @@ pub fn each_row<E>(text: Str, feature_names: [Text], label_name: Str, visit: fn(
 
   var rows_read = 0
   while reader.next() {
-    invariant is_after_row(reader, text, rows_read)
+    invariant is_after_row(reader, cells_in(text), rows_read)
 
     rows_read += 1
     features = features_at(reader, feature_columns)
@@ -137,9 +147,8 @@ pub fn each_row<E>(text: Str, feature_names: [Text], label_name: Str, visit: fn(
   }
 }
 
-// The reader has this text's column names, and has read up to the end of this row.
-spec fn is_after_row(reader: csv.Reader, text: Str, row: Int) -> Bool {
-  cells = cells_in(text)
+// The reader has this table's column names, and has read up to the end of this row.
+spec fn is_after_row(reader: csv.Reader, cells: [List<List<u8>>], row: Int) -> Bool {
   reader.separator_byte() == ','
     and not reader.is_exact()
     and 0 <= row < cells.size
@@ -151,7 +160,7 @@ spec fn is_after_row(reader: csv.Reader, text: Str, row: Int) -> Bool {
 
 fn open(text: Str) -> csv.Reader {
   claim if succeeds {
-    is_after_row(result, text, 0) and csv.are_nonempty_names_unique(result.names)
+    is_after_row(result, csv_cells(text), 0) and csv.are_nonempty_names_unique(result.names)
   }
 
   var reader = csv.named_reader(text, ',')

@@ -1,7 +1,7 @@
 // The kinds of blank line that the tests put in their tables.
 pub table Blank | text: Str {
-  empty     | ""
-  space     | " "
-  tab       | "\t"
-  mixed     | " \t  "
+  empty         | ""
+  space         | " "
+  tab           | "\t"
+  mixed         | " \t  "
 }
