@@ -22,12 +22,11 @@
 - Every worker sends at least one gradient, and the run waits for all that were begun, however slow.
 - The warning about shut-out workers comes before the save and the report, so neither can lose it.
   Its wording is the same for a count of 1.
-- A table is refused if a feature isn't a finite number, or a label isn't 0 or 1. For training, every
-  column needs a name. Spaces around a name or a number are ignored.
+- A table is refused if a feature isn't a finite number, or a label is given and isn't 0 or 1. For
+  training, every column needs a name. Spaces around a name or a number are ignored.
 - If a table of one column has a blank line among its rows, the first such line is reported ahead of
   any other fault in its rows.
-- In `score`, a label isn't known if its cell is empty or only spaces, quoted or not. One that's a
-  tab is refused, like any other. `train` refuses a label that isn't known.
+- In `score`, a label cell that's empty or only spaces may be in quotes. One that's a tab is refused.
 - If the weights or the loss overflow, the run fails, and reports and saves nothing. So it does if a
   row's log odds overflow, in a gradient that's applied or at the end of a pass.
 - `--out` never overwrites the table, and leaves either the old model or the new one. If it can't be

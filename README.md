@@ -38,7 +38,9 @@ the rows in those workers' shards. The report, the model and the exit code are a
     stale: warning: 7 of 16 workers had every gradient rejected, so 28 of 60 rows were never learned from
 
 `score` prints `row,probability,prediction` as CSV. It finds the features by name, and ignores other
-columns. If the label column is there too, it prints the accuracy and the loss on standard error.
+columns. If any rows have labels, it prints the accuracy and the loss of just those, on standard
+error. A label cell that's empty or only spaces means that the label isn't known, and its row is
+scored like any other. `train` needs every label.
 
 Both commands refuse a table that repeats a column's name, or has a space outside a cell's quotes, as
 in `"a", "b"`. They also refuse a first row of only numbers, since it can't be told from a missing header.
@@ -101,6 +103,7 @@ Putting those four counts into words is only tested.
   so does the run, with the save's error.
 - Every row of a scored table gets one score. Its log odds are the bias, plus each weight times the
   number under that weight's name, in whatever order the columns come.
+- There's a summary exactly when some row was read as having a label.
 
 The claims about tables cover those that are accepted. They count as rows what the CSV library finds
 once the blank lines are emptied, and it's proved that nothing else in the text is changed. It's only
@@ -116,8 +119,8 @@ Besides what's named above:
   every step they compare the running keeper's version and weights with the spec's. Another model
   works out the report's counts from the workers' delays. Scripts run the built program on real threads.
 - The loss and its gradient, how well the shuffle mixes, how long the waits really last, the options,
-  reading labels, the accuracy and loss that `score` prints, and that a failed save leaves the old
-  model or the new one.
+  reading labels, the accuracy and loss that `score` prints, that those leave out the rows with
+  blank labels, and that a failed save leaves the old model or the new one.
 
 It's checked at run time that no gradient is from a future version, that the weights and the loss
 are finite after each pass, and that each scored row's log odds are finite.

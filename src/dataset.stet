@@ -115,7 +115,7 @@ pub fn read_labeled(text: Str, label_name: Str?) -> Dataset {
 pub data Row { line: Int, features: List<F64>, label: Bool? }
 
 // Passes `visit` each row and its number, from 1. It has its features in the order of
-// `feature_names`, and its label if the table has that column. Other columns may hold anything.
+// `feature_names`, and its label if that's known. Other columns may hold anything.
 pub fn each_row<E>(text: Str, feature_names: [Text], label_name: Str, visit: fn(Int, Row) fails E) {
   emptied = blank_lines.emptied(text)
   var reader = open(emptied else text)
@@ -142,7 +142,7 @@ pub fn each_row<E>(text: Str, feature_names: [Text], label_name: Str, visit: fn(
     rows_read += 1
     features = features_at(reader, feature_columns)
     prove has_features(text, rows_read, feature_names, features)
-    label = if label_column is some(column) { label_at(reader, column) } else { none }
+    label = if label_column is some(column) { known_label_at(reader, column) } else { none }
     visit(rows_read, Row { line: reader.line, features, label })
   }
 }
@@ -191,6 +191,11 @@ fn features_at(reader: csv.Reader, columns: [Int]) -> List<F64> {
 fn number_at(reader: csv.Reader, column: Int) -> F64 {
   reader.row[column].trim().to_float()
     else fail Problem.not_a_number(reader.line, reader.names[column])
+}
+
+// A cell that's empty or only spaces means that the label isn't known.
+fn known_label_at(reader: csv.Reader, column: Int) -> Bool? {
+  if reader.row[column].bytes.all(byte => byte == ' ') { none } else { label_at(reader, column) }
 }
 
 fn label_at(reader: csv.Reader, column: Int) -> Bool {

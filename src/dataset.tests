@@ -27,7 +27,7 @@ test "a feature has to be a finite number" {
 }
 
 test "a label has to be 0 or 1" {
-  cell = each("", "yes", "-1", "2", "0.5")
+  cell = each("", " ", "yes", "-1", "2", "0.5")
   expect read_labeled("x,y\n1,{cell}\n", none) fails Problem.not_a_label(2, "y")
 }
 

@@ -323,3 +323,28 @@ test "blank lines around a table of one column are ignored" with scenarios {
       == CommandResult { stdout: "row,probability,prediction\n1,0.731059,1\n2,0.268941,0\n" }
   })
 }
+
+test "rows whose labels aren't known are scored, and left out of the summary" with scenarios {
+  with_tool(() => {
+    write_file("model.json", half_x)
+    write_file("some.csv", "x,y\n6,\n2,1\n\t\n0, \n-4,1\n")
+    expect run_command("score model.json some.csv") == CommandResult {
+      stdout: "row,probability,prediction\n1,0.952574,1\n2,0.731059,1\n3,0.500000,1\n4,0.119203,0\n",
+      stderr: "1 of 2 predictions are right, and the loss is 1.220095\n",
+    }
+
+    write_file("none.csv", "y,x\n,2\n,-2\n")
+    expect run_command("score model.json none.csv")
+      == CommandResult { stdout: "row,probability,prediction\n1,0.731059,1\n2,0.268941,0\n" }
+  })
+}
+
+test "only score takes an empty label, and neither command takes any other" with scenarios {
+  with_tool(() => {
+    write_file("model.json", half_x)
+    write_file("unsure.csv", "x,y\n2,\n  \n-2,?\n")
+    expect run_command("score model.json unsure.csv")
+      == failure("line 4: column y needs a label of 0 or 1")
+    expect run_command("train unsure.csv") == failure("line 2: column y needs a label of 0 or 1")
+  })
+}

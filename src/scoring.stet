@@ -53,19 +53,22 @@ pub fn to_csv(scores: [Score]) -> Text {
   text
 }
 
-// Says how well the labels were predicted, or returns none if there aren't any.
+// Says how well the known labels were predicted, or returns none if there aren't any.
 pub fn summary(scores: [Score]) -> LogLine? {
-  if scores.is_empty() { return none }
+  claim (result is none) == every scored in scores { scored.label is none }
 
-  var right = 0, loss = 0.0
-  for at, scored in scores {
-    label = try scored.label
+  var labeled = 0, right = 0, loss = 0.0
+  for scored in scores {
+    label = scored.label else continue
+    labeled += 1
     if scored.prediction() == label { right += 1 }
 
     // This is a running mean, since the total could overflow.
-    loss += (logistic.loss(scored.margin, label) - loss) / F64(at + 1)
+    loss += (logistic.loss(scored.margin, label) - loss) / F64(labeled)
   }
 
+  if labeled == 0 { return none }
+
   shown = system.unquoted_line(loss.to_fixed(6))  // Otherwise a long number would be quoted.
-  "{right} of {scores.size} predictions are right, and the loss is {shown}"
+  "{right} of {labeled} predictions are right, and the loss is {shown}"
 }

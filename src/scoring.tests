@@ -25,7 +25,38 @@ test "a table with no rows has no scores and no summary" {
 }
 
 test "a label column is checked if it's there" {
-  expect score(sample_model(), "a,b,y\n0,0,2\n") fails dataset.Problem.not_a_label(2, "y")
+  cell = each("2", "?", " ? ", "\t")
+  expect score(sample_model(), "a,b,y\n0,0,{cell}\n") fails dataset.Problem.not_a_label(2, "y")
+}
+
+test "a row whose label isn't known still needs its features" {
+  expect score(sample_model(), "a,b,y\n{each("0,,", ",,")}\n") fails dataset.Problem.not_a_number(
+    2,
+    _,
+  )
+}
+
+data LabeledRow { a: i8, b: i8, label: Bool, is_blanked: Bool }
+
+// `blank` stands in for the labels that are blanked, unless it's none.
+fn table_of(rows: [LabeledRow], blank: Str?) -> Text {
+  var text = "a,y,b\n"
+  for row in rows {
+    label = if row.is_blanked and blank is some(cell) { "{cell}" } else { "{Int(row.label)}" }
+    text.add("{row.a},{label},{row.b}\n")
+  }
+
+  text
+}
+
+test "blanking labels changes no score, and takes just those rows out of the summary" (
+  rows: List<LabeledRow>,
+) {
+  scores = score(sample_model(), table_of(rows, each("", "   ", "\"\"", "\" \"")))
+  expect to_csv(scores) == to_csv(score(sample_model(), table_of(rows, none)))
+
+  others = score(sample_model(), table_of(rows.filter(row => not row.is_blanked), none))
+  expect summary(scores).map(line => "{line}") == summary(others).map(line => "{line}")
 }
 
 test "the mean loss is finite even if the losses' total isn't" {
