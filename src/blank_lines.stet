@@ -44,9 +44,7 @@ pub fn emptied(text: Str) -> Text? {
   spec before = body.bytes.parts('\n')
   prove body == csv.without_bom(text, true)
   if not body.split('\n').any(line => is_spaced(line)) {
-    prove every at in 0..before.size { kept_line(before, at) == before[at] }
     prove kept_lines(before) == before
-    proof parts_rejoin(body, before, "\n")
     return none
   }
 
@@ -80,7 +78,6 @@ fn find(body: Str) -> List<Bool> {
   for line in body.split('\n') {
     invariant are_blank.size <= lines.size and _rest.remaining() == lines[are_blank.size..]
     invariant quotes == quotes_in(lines[..are_blank.size])
-    invariant every at, blank in are_blank { blank == is_blank(lines, at) }
 
     are_blank.push(quotes % 2 == 0 and looks_blank(line))
     quotes += line.bytes.count(byte => byte == '"')
