@@ -23,7 +23,8 @@
 - The warning about shut-out workers comes before the save and the report, so neither can lose it.
   Its wording is the same for a count of 1.
 - A table is refused if a feature isn't a finite number, or a label is given and isn't 0 or 1. For
-  training, every column needs a name. Spaces around a name or a number are ignored.
+  training, every column needs a name. Spaces around a name or a number are ignored, unless they're
+  outside its quotes.
 - If a table of one column has a blank line among its rows, the first such line is reported ahead of
   any other fault in its rows.
 - In `score`, a label cell that's empty or only spaces may be in quotes. One that's a tab is refused.

@@ -103,14 +103,14 @@ Putting those four counts into words is only tested.
   so does the run, with the save's error.
 - Every row of a scored table gets one score. Its log odds are the bias, plus each weight times the
   number under that weight's name, in whatever order the columns come.
-- There's a summary exactly when some row was read as having a label.
+- A summary is made exactly when some row was read as having a label.
 
 The claims about tables cover those that are accepted. They count as rows what the CSV library finds
-once the blank lines are emptied, and it's proved that nothing else in the text is changed. It's only
-tested that adding blank lines leaves the rows as they were, and which tables are refused, such as
-one of one column with a gap. So are the line numbers in messages, opening the files, and printing log
-odds as a probability and a prediction. The proofs rely on what Stet's libraries claim, and are about
-calls that return.
+once the blank lines are emptied, and it's proved that nothing else in the text is changed. That
+adding blank lines leaves the rows as they were is only tested. So are which tables are refused
+(including those with a gap in their one column), the line numbers in messages, opening the files,
+printing the summary, and printing log odds as a probability and a prediction. The proofs rely on
+what Stet's libraries claim, and are about calls that return.
 
 ## What's only tested
 

@@ -93,13 +93,16 @@ fn train(table: Path, options: Train) {
   claim every io.save failed problem { fails io.Error(reported) and reported == problem }
   claim before io.with_stdout(_) { io.save never failed }
 
-  // The run's warning, if it has one, is printed before anything that could end the program.
+  // The run's warning, if it has one, is printed once, before anything that could end the program.
   claim before report.warning(run) {
     last history.record returned recorded and identical(run, recorded)
   }
 
   claim before io.save(_, _, _) { has_warned() }
   claim before io.with_stdout(_) { has_warned() }
+  claim before io.write_stdout(_) { has_warned() }
+  claim if succeeds { has_warned() }
+  claim warn.calls.size <= 1
 
   claim never uses files except [files.read, io.save]
 
