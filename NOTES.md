@@ -11,6 +11,9 @@
 8. A run warns exactly when some worker had no gradient accepted, and the warning's counts are true.
 9. Adding blank lines to a table of two or more columns never changes its rows.
 10. Blanking a label never changes any row's score, and keeps that row out of the summary.
+11. A simulated run keeps every rule of a real one: rules 1 to 4, and each gradient counted once.
+12. The same simulated command always prints the same output, however busy the machine is.
+13. Each line of a sweep is what `train --simulate` gives for that run, whatever else is in the sweep.
 
 ## Other rules
 - The weights and the bias start at zero, and every worker begins by reading version 0.
@@ -34,3 +37,9 @@
   saved, the report is still printed, and the run says why and exits with 1, even if nobody reads
   the report.
 - A probability of one half or more is predicted as 1. If any row can't be scored, no scores are printed.
+- The simulated clock is exact to the microsecond, however long a run lasts.
+- An item that's repeated in one of `sweep`'s lists gets its lines again. `sweep` refuses a `--slow`
+  that names a worker twice, as `train` does.
+- A sweep prints each line as its run ends.
+- A run overflows on the test file whenever `score` would refuse it with that run's weights, even for
+  a row that has no label.
