@@ -18,10 +18,17 @@ pub data Plan {
   extra_delays: Map<Size, Duration> = Map(),  // These workers hold it for longer.
 }
 
-fn Plan.delay_of(self, worker: Size) -> Duration { @delay + (@extra_delays.get(worker) else 0s) }
+pub fn Plan.extra_delay_of(self, worker: Size) -> Duration { @extra_delays.get(worker) else 0s }
+
+fn Plan.delay_of(self, worker: Size) -> Duration { @delay + @extra_delay_of(worker) }
+
+// The same in microseconds, for the simulated clock. Unlike a sum of Durations, it's never clamped.
+pub fn Plan.round_of(self, worker: Size) -> Int {
+  @delay.micros() + @extra_delay_of(worker).micros()
+}
 
 // Whether the worker whose gradient has just brought the count to `received` should send another.
-fn Plan.wants_more(self, received: Size) -> Bool {
+pub fn Plan.wants_more(self, received: Size) -> Bool {
   // Each of the other workers still owes one, so it stops once theirs would complete the run.
   claim result == (received + (@workers - 1) < @workers * @passes)
 
