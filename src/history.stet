@@ -3,12 +3,17 @@ import parallel
 import ./keeper { Keeper, Parameters }
 import ./ledger { Ledger }
 import ./logistic { Example }
+import ./schedule { Time }
 import ./shards
+import ./simulation
 import ./training { Plan }
 
 // `losses` has the loss at the end of each of the ledger's passes, and `shard_sizes` has the number
 // of rows that each of its workers had.
 pub data History { ledger: Ledger, losses: List<F64>, shard_sizes: List<Int> }
+
+// `pass_ends` has the time at which each pass's last gradient arrived.
+pub data Simulated { history: History, pass_ends: List<Time> }
 
 pub data Overflow { pass: Int }
 
@@ -55,6 +60,26 @@ pub fn record(examples: [Example], plan: Plan) -> History {
 
   // Measuring the loss during the run would hold up the keeper or take a core from the workers,
   // and so change the staleness that's being studied.
+  losses = measure_losses(counted, examples)
+  History { ledger: counted, losses, shard_sizes }
+}
+
+// The same on the simulated clock. It uses no port, so the examples and the plan decide its result.
+pub fn record_simulated(examples: [Example], plan: Plan) -> Simulated uses nothing {
+  require plan.workers <= examples.size
+
+  var counted = Ledger(plan.workers), pass_ends = List<Time>()
+  shard_sizes = simulation.run(examples, plan, (gradient, verdict, after, time) => {
+    counted.add(gradient.worker, verdict, after)
+    if counted.passes.size > pass_ends.size { pass_ends.push(time) }
+  })
+
+  losses = measure_losses(counted, examples)
+  Simulated { history: History { ledger: counted, losses, shard_sizes }, pass_ends }
+}
+
+// Returns the loss at the end of each pass, and fails at the first pass that overflowed.
+fn measure_losses(counted: Ledger, examples: [Example]) -> List<F64> {
   losses =
     parallel.map(counted.passes, pass => logistic.mean_loss(pass.parameters.weights, examples))
   for at, pass in counted.passes {
@@ -63,7 +88,7 @@ pub fn record(examples: [Example], plan: Plan) -> History {
     }
   }
 
-  History { ledger: counted, losses, shard_sizes }
+  losses
 }
 
 pub fn History.final_parameters(self) -> Parameters {

@@ -63,3 +63,19 @@ test "a run fails if a row's log odds overflow, though the weights don't" {
   plan = Plan { workers: 1, step: 1e308, bound: 0, passes: 1 }
   expect record(rows, plan) fails Overflow { pass: 1 }
 }
+
+// Gradients arrive at 2 s, 4 s, 5 s, 6 s, 8 s and 10 s.
+test "a simulated pass ends when its last gradient arrives" {
+  extra_delays: Map<Size, Duration> = Map.of_pairs([(1, 3s)])
+  plan = Plan { workers: 2, step: 0.5, bound: each(0, 8), passes: 3, delay: 2s, extra_delays }
+  expect record_simulated(examples, plan).pass_ends == [4_000_000, 6_000_000, 10_000_000]
+}
+
+test "a simulated run whose numbers overflow fails, as a real one does" {
+  huge = [
+    Example { features: [1e150], is_positive: true },
+    Example { features: [9e149], is_positive: false },
+  ]
+  plan = Plan { workers: 1, step: 1e9, bound: 0, passes: 3 }
+  expect record_simulated(huge, plan) fails Overflow { pass: 2 }
+}

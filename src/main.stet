@@ -4,8 +4,9 @@ import error
 import io
 import json
 import ./dataset
-import ./history
+import ./history { History }
 import ./keeper { Bound, Step }
+import ./logistic { Example }
 import ./model { Model }
 import ./report
 import ./scoring
@@ -24,6 +25,7 @@ data Train {
   passes: Count = 20,             // each pass is as many gradients as there are workers
   delay: Duration = 0s,           // how long every worker holds a gradient before sending it
   slow: List<(Count, Duration)>,  // make one worker hold its gradients for longer, as in 3=20ms
+  simulate: Bool,                 // use a simulated clock, which never waits and always repeats
   out: cli.File?,                 // save the final weights here, for `score`
 }
   where slow.all(((worker, _)) => worker <= workers), "--slow names a worker above --workers",
@@ -49,6 +51,14 @@ fn Train.plan(self) -> Plan {
   }
 }
 
+fn record(examples: [Example], options: Train) -> History {
+  if options.simulate {
+    history.record_simulated(examples, options.plan()).history
+  } else {
+    history.record(examples, options.plan())
+  }
+}
+
 fn warn(warning: report.Warning) {
   claim Log.line.calls.size == 1
 
@@ -67,7 +77,7 @@ fn train(table: Path, options: Train) {
   // The model is made of the run's final weights, and the names in the table that it trained on.
   claim before Model.new(named, weights) {
     (last dataset.read_labeled returned loaded and identical(loaded, named))
-      and last history.record(examples, _) returned recorded
+      and last record(examples, _) returned recorded
       and identical(examples, named.examples)
       and recorded.ledger.passes.last() is some(pass)
       and identical(weights, pass.parameters.weights)
@@ -75,7 +85,7 @@ fn train(table: Path, options: Train) {
 
   // The report is of that run and that model.
   claim before report.render(run, shown) {
-    (last history.record returned recorded and identical(run, recorded))
+    (last record returned recorded and identical(run, recorded))
       and last Model.new returned made
       and identical(shown, made)
   }
@@ -94,9 +104,7 @@ fn train(table: Path, options: Train) {
   claim before io.with_stdout(_) { io.save never failed }
 
   // The run's warning, if it has one, is printed once, before anything that could end the program.
-  claim before report.warning(run) {
-    last history.record returned recorded and identical(run, recorded)
-  }
+  claim before report.warning(run) { last record returned recorded and identical(run, recorded) }
 
   claim before io.save(_, _, _) { has_warned() }
   claim before io.with_stdout(_) { has_warned() }
@@ -117,14 +125,14 @@ fn train(table: Path, options: Train) {
     fail error.other("each worker needs a row, so --workers can be at most {rows}")
   }
 
-  recorded = history.record(loaded.examples, options.plan())
+  recorded = record(loaded.examples, options)
   trained = Model(loaded, recorded.final_parameters().weights)
   text = report.render(recorded, trained)
 
   // This comes first, since a failed save or a closed pipe ends the run.
   if report.warning(recorded) is some(warning) { warn(warning) }
 
-  // No run can be repeated exactly, so neither a closed pipe nor a failed save may lose the
+  // A real run can't be repeated exactly, so neither a closed pipe nor a failed save may lose the
   // weights.
   if out is some(path) {
     io.save(path, trained.encode()) catch e {

@@ -65,7 +65,7 @@ test "the worker that --slow names is the one that falls behind" with scenarios 
 }
 
 test "the defaults are those in the README" {
-  expect Train { label: none, slow: [], out: none }.plan()
+  expect Train { label: none, slow: [], simulate: false, out: none }.plan()
     == Plan { workers: 4, step: 0.5, bound: 8, passes: 20, delay: 0s }
 }
 
@@ -346,5 +346,85 @@ test "only score takes an empty label, and neither command takes any other" with
     expect run_command("score model.json unsure.csv")
       == failure("line 4: column y needs a label of 0 or 1")
     expect run_command("train unsure.csv") == failure("line 2: column y needs a label of 0 or 1")
+  })
+}
+
+const seven_rows = "a,b,y\n1,0.5,1\n-1,2,0\n2,-1,1\n0.5,1,0\n-2,-0.5,0\n-0.5,-1,1\n1.5,1,0\n"
+
+test "a simulated run takes no time, however long its delays" with scenarios {
+  report = """
+    pass  accepted  rejected  version      loss
+       1         2         0        2  0.562806
+       2         2         0        4  0.489876
+       3         1         1        5  0.459556
+
+    staleness  accepted  rejected
+            0         3         0
+            1         2         0
+            2         0         1
+        total         5         1
+
+    worker  accepted  rejected
+         1         4         0
+         2         1         1
+
+    feature  weight
+    a        0.23539673902075448
+    b        -0.7750460923601684
+    (bias)   0.1280747372615019
+
+    """
+  with_tool(() => {
+    write_file("t.csv", seven_rows)
+    process = start_command(
+      "train t.csv --workers 2 --bound 1 --passes 3 --simulate --delay 1h --slow 2=1h"
+    )
+    expect process.wait_for_exit(1s) == 0
+    expect process.stdout() == report and process.stderr() == ""
+  })
+}
+
+test "a simulated run warns of a worker that was shut out" with scenarios {
+  report = """
+    pass  accepted  rejected  version      loss
+       1         2         1        2  0.550547
+       2         2         1        4  0.490756
+
+    staleness  accepted  rejected
+            0         1         0
+            1         3         0
+            2         0         2
+        total         4         2
+
+    worker  accepted  rejected
+         1         2         0
+         2         2         0
+         3         0         2
+
+    feature  weight
+    a        0.13560492295677365
+    b        -0.6588487112507851
+    (bias)   0.010195449761309115
+
+    """
+  with_tool(() => {
+    write_file("t.csv", seven_rows)
+    expect run_command("train t.csv --workers 3 --bound 1 --passes 2 --simulate") == CommandResult {
+      stdout: report,
+      stderr: "stale: warning: 1 of 3 workers had every gradient rejected, so 3 of 7 rows were never learned from\n",
+    }
+  })
+}
+
+// No two gradients are due within a second of each other, so the real run has just one order.
+test "a simulated run prints and saves what a real one does, if there are no ties" with scenarios {
+  options = "--workers 3 --passes 5 --bound {each(0, 2, 8)} --delay 127s --slow 1=166s --slow 3=4s"
+  with_tool(() => {
+    write_file("t.csv", seven_rows)
+    real = start_command("train t.csv {options} --out real.json")
+    expect real.wait_for_exit(1h) == 0
+    expect run_command("train t.csv {options} --out simulated.json --simulate")
+      == CommandResult { stdout: real.stdout(), stderr: real.stderr() }
+    expect read_file("simulated.json") is some(saved) and saved == read_file("real.json")
   })
 }
