@@ -1,0 +1,106 @@
+// Makes a simulated run for each combination of settings, and sums each up in a line of CSV.
+import ./dataset { Dataset }
+import ./history
+import ./keeper { Bound, Step }
+import ./ledger { Ledger }
+import ./report
+import ./schedule { Time }
+import ./training { Count, Plan }
+
+pub const header = "step,workers,bound,accepted,rejected,staleness,unused_rows,seconds,loss,target_pass,target_seconds,test_loss\n"
+
+pub data Study {
+  steps: List<Step>,
+  worker_counts: List<Count>,
+  bounds: List<Bound>,
+  passes: Count,
+  delay: Duration = 0s,
+  extra_delays: Map<Size, Duration> = Map(),
+}
+
+// What tells one run from the others. The baseline has no bound.
+pub data Setting { step: Step, workers: Count, bound: Bound? }
+
+data Figures {
+  accepted: Int,
+  rejected: Int,
+  staleness: F64,
+  unused_rows: Int,
+  time: Time,
+  loss: F64,
+}
+
+pub fn Study.settings(self) -> List<Setting> {
+  var settings = List<Setting>()
+  for step in @steps {
+    for workers in @worker_counts {
+      settings.push(Setting { step, workers, bound: none })
+      for bound in @bounds { settings.push(Setting { step, workers, bound }) }
+    }
+  }
+
+  settings
+}
+
+fn Study.plan(self, setting: Setting) -> Plan {
+  plan = Plan {
+    workers: setting.workers,
+    step: setting.step,
+    bound: setting.bound else 0,  // Nothing is stale in the baseline.
+    passes: @passes,
+    delay: @delay,
+    extra_delays: @extra_delays,
+  }
+
+  if setting.bound is none { baseline(plan) } else { plan }
+}
+
+// Waiting for everyone on every pass is like having one worker, who is as slow as the slowest.
+fn baseline(plan: Plan) -> Plan {
+  longest = List.filled_by(plan.workers, worker => plan.extra_delay_of(worker)).max()
+    else panic("a plan has a worker")
+  Plan { ..plan, workers: 1, extra_delays: Map.of_pairs([(0, longest)]) }
+}
+
+// Makes the setting's run, and returns its line.
+pub fn Study.line(self, setting: Setting, table: Dataset) -> Text uses nothing {
+  figures = @measure(setting, table)
+  cells: List<Text> = [
+    "{figures.accepted}",
+    "{figures.rejected}",
+    figures.staleness.to_fixed(6),
+    "{figures.unused_rows}",
+    seconds(figures.time),
+    figures.loss.to_fixed(6),
+    "",
+    "",
+    "",
+  ]
+  "{setting.step},{setting.workers},{setting.bound_name()},{cells.join(",")}\n"
+}
+
+fn Setting.bound_name(self) -> Text {
+  if @bound is some(bound) { "{bound}" } else { "sync" }
+}
+
+fn Study.measure(self, setting: Setting, table: Dataset) -> Figures {
+  run = history.record_simulated(table.examples, @plan(setting))
+  Figures {
+    accepted: run.history.ledger.total.accepted,
+    rejected: run.history.ledger.total.rejected,
+    staleness: mean_staleness(run.history.ledger),
+    unused_rows: report.warning(run.history)?.unused_rows else 0,
+    time: run.pass_ends[@passes - 1],
+    loss: run.history.losses[@passes - 1],
+  }
+}
+
+// This is of the accepted gradients. A run's first is always one of them.
+fn mean_staleness(counted: Ledger) -> F64 {
+  var total = 0
+  for staleness, tally in counted.by_staleness { total += staleness * tally.accepted }
+  F64(total) / F64(counted.total.accepted)
+}
+
+// A float would lose the microseconds of a long run.
+fn seconds(time: Time) -> Text { "{time / 1_000_000}.{Int(time % 1_000_000).zero_pad(6)}" }
