@@ -3,18 +3,21 @@ import cli
 import error
 import io
 import json
-import ./dataset
+import ./dataset { Dataset }
 import ./history { History }
 import ./keeper { Bound, Step }
+import ./lists { Bounds, Counts, Steps }
 import ./logistic { Example }
 import ./model { Model }
 import ./report
 import ./scoring
+import ./sweep { Study }
 import ./training { Count, Plan }
 
 // Shows how stale gradients affect distributed training of a logistic regression.
 type Command =
   | train(table: cli.File, Train)            // train on a CSV table, and report on the run
+  | sweep(table: cli.File, Sweep)            // compare simulated runs with many settings, as CSV
   | score(model: cli.File, table: cli.File)  // score a CSV table with saved weights
 
 data Train {
@@ -29,8 +32,24 @@ data Train {
   out: cli.File?,                 // save the final weights here, for `score`
 }
   where slow.all(((worker, _)) => worker <= workers), "--slow names a worker above --workers",
-    slow.all(((worker, _)) => slow.count(other => other.0 == worker) == 1),
-    "--slow names a worker twice"
+    names_each_once(slow), "--slow names a worker twice"
+
+data Sweep {
+  label: Text?,                             // the column of 0s and 1s, if it isn't the last
+  step: Steps = Steps { items: [0.5] },     // the base step sizes to try, as in 0.1,0.5
+  workers: Counts = Counts { items: [4] },  // the counts of workers to try
+  bound: Bounds = Bounds { items: [8] },    // the bounds on staleness to try
+  passes: Count = 20,                       // each pass is as many gradients as there are workers
+  delay: Duration = 0s,                     // how long every worker holds a gradient
+  slow: List<(Count, Duration)>,            // make one worker hold them for longer, as in 3=20ms
+}
+  where slow.all(((worker, _)) => workers.items.any(count => worker <= count)),
+    "--slow names a worker above the largest of --workers",
+    names_each_once(slow), "--slow names a worker twice"
+
+fn names_each_once(slow: [(Count, Duration)]) -> Bool {
+  slow.all(((worker, _)) => slow.count(other => other.0 == worker) == 1)
+}
 
 Command is cli.Cli
 
@@ -38,16 +57,45 @@ Train is cli.Cli {
   label as "--label COLUMN", slow as "--slow WORKER=TIME", out as "-o --out MODEL"
 }
 
+Sweep is cli.Cli {
+  label as "--label COLUMN",
+  step as "--step LIST",
+  workers as "--workers LIST",
+  bound as "--bound LIST",
+  slow as "--slow WORKER=TIME"
+}
+
+// Users number the workers from 1.
+fn extra_delays(slow: [(Count, Duration)]) -> Map<Size, Duration> {
+  Map.of(slow, ((worker, delay)) => (worker - 1, delay))
+}
+
 fn Train.plan(self) -> Plan {
-  // Users number the workers from 1.
-  extra_delays: Map<Size, Duration> = Map.of(@slow, ((worker, delay)) => (worker - 1, delay))
   Plan {
     workers: @workers,
     step: @step,
     bound: @bound,
     passes: @passes,
     delay: @delay,
-    extra_delays,
+    extra_delays: extra_delays(@slow),
+  }
+}
+
+fn Sweep.study(self) -> Study {
+  Study {
+    steps: @step.items,
+    worker_counts: @workers.items,
+    bounds: @bound.items,
+    passes: @passes,
+    delay: @delay,
+    extra_delays: extra_delays(@slow),
+  }
+}
+
+fn check_workers(workers: Count, loaded: Dataset) {
+  rows = loaded.examples.size
+  if workers > rows {
+    fail error.other("each worker needs a row, so --workers can be at most {rows}")
   }
 }
 
@@ -120,10 +168,7 @@ fn train(table: Path, options: Train) {
   }
 
   loaded = dataset.read_labeled(io.read_text(table), options.label)
-  rows = loaded.examples.size
-  if options.workers > rows {
-    fail error.other("each worker needs a row, so --workers can be at most {rows}")
-  }
+  check_workers(options.workers, loaded)
 
   recorded = record(loaded.examples, options)
   trained = Model(loaded, recorded.final_parameters().weights)
@@ -147,6 +192,19 @@ fn train(table: Path, options: Train) {
   io.with_stdout(add => add(text))
 }
 
+fn run_sweep(table: Path, options: Sweep) {
+  study = options.study()
+  loaded = dataset.read_labeled(io.read_text(table), options.label)
+  for workers in study.worker_counts { check_workers(workers, loaded) }
+
+  // Each line is flushed by itself, so that a long sweep shows how far it has got.
+  io.with_stdout(add => add(sweep.header))
+  for setting in study.settings() {
+    line = study.line(setting, loaded)
+    io.with_stdout(add => add(line))
+  }
+}
+
 // The summary goes to standard error, so that the output is only CSV.
 fn score(model_file: Path, table: Path) {
   trained = Model.decode(io.read(model_file)) catch json.Error(e) {
@@ -162,6 +220,7 @@ fn main() -> u8 {
   command = cli.read<Command>("stale") catch e { return cli.report(e) }
   match command {
     :train(table, options) => train(table.path(), options)
+    :sweep(table, options) => run_sweep(table.path(), options)
     :score(model_file, table) => score(model_file.path(), table.path())
   } catch e {
     return io.report(1, "stale: {e}")

@@ -428,3 +428,63 @@ test "a simulated run prints and saves what a real one does, if there are no tie
     expect read_file("simulated.json") is some(saved) and saved == read_file("real.json")
   })
 }
+
+const header = "step,workers,bound,accepted,rejected,staleness,unused_rows,seconds,loss,target_pass,target_seconds,test_loss\n"
+
+test "a sweep with no options has a baseline and a run, with train's defaults" with scenarios {
+  lines = """
+    0.5,4,sync,20,0,0.000000,0,0.000000,0.306077,,,
+    0.5,4,8,80,0,2.925000,0,0.000000,0.299332,,,
+
+    """
+  with_tool(() => {
+    write_file("t.csv", seven_rows)
+    expect run_command("sweep t.csv") == CommandResult { stdout: header + lines }
+  })
+}
+
+test "a sweep refuses a bad option before any run" with scenarios {
+  option = each(
+    "--workers 2,0",
+    "--workers 2,,3",
+    "--workers 2,",
+    "--workers=",
+    "--step ,1",
+    "--step 1,nan",
+    "--bound 1,-1",
+    "--bound sync",
+    "--passes 0",
+    "--passes 1,2",
+    "--delay -1s",
+    "--slow 0=1s",
+    "--slow 4=1ms --workers 2,3",
+    "--slow 1=1s --slow 1=2s",
+  )
+  with_tool(() => {
+    result = run_command("sweep table.csv {option}")
+    expect result.exit_code == 2 and result.stdout == ""
+    expect result.stderr.contains(option.cut(' ').0.cut('=').0)
+  })
+}
+
+test "a list takes just the items that train takes" with scenarios {
+  name = each("step", "workers", "bound")
+  items = "|0|-0|+2|02|-1|2.|2.0|.5|1e0|1e-999|1e999|inf|0x2|1_0|2s|9223372036854775808"
+  with_tool(() => {
+    for item in items.split('|') {
+      expect run_command("sweep table.csv --passes 1 --{name}=1,{item}").exit_code
+        == run_command("train table.csv --passes 1 --{name}={item} --simulate").exit_code
+    }
+  })
+}
+
+test "a sweep refuses a table that train would, before any run" with scenarios {
+  with_tool(() => {
+    write_file("t.csv", seven_rows)
+    expect run_command("sweep t.csv --workers 2,8")
+      == failure("each worker needs a row, so --workers can be at most 7")
+    expect run_command("sweep gone.csv") == failure("\"gone.csv\": no such file or folder")
+    expect run_command("sweep table.csv --label x")
+      == failure("line 3: column x needs a label of 0 or 1")
+  })
+}
