@@ -42,6 +42,7 @@ data Sweep {
   passes: Count = 20,                       // each pass is as many gradients as there are workers
   delay: Duration = 0s,                     // how long every worker holds a gradient
   slow: List<(Count, Duration)>,            // make one worker hold them for longer, as in 3=20ms
+  target: sweep.Target?,                    // report the first pass whose loss is at most this
 }
   where slow.all(((worker, _)) => workers.items.any(count => worker <= count)),
     "--slow names a worker above the largest of --workers",
@@ -62,6 +63,7 @@ Sweep is cli.Cli {
   step as "--step LIST",
   workers as "--workers LIST",
   bound as "--bound LIST",
+  target as "--target LOSS",
   slow as "--slow WORKER=TIME"
 }
 
@@ -89,6 +91,7 @@ fn Sweep.study(self) -> Study {
     passes: @passes,
     delay: @delay,
     extra_delays: extra_delays(@slow),
+    target: @target,
   }
 }
 

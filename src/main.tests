@@ -457,6 +457,11 @@ test "a sweep refuses a bad option before any run" with scenarios {
     "--passes 1,2",
     "--delay -1s",
     "--slow 0=1s",
+    "--target 0",
+    "--target -1",
+    "--target nan",
+    "--target inf",
+    "--target 1e999",
     "--slow 4=1ms --workers 2,3",
     "--slow 1=1s --slow 1=2s",
   )
@@ -486,5 +491,29 @@ test "a sweep refuses a table that train would, before any run" with scenarios {
     expect run_command("sweep gone.csv") == failure("\"gone.csv\": no such file or folder")
     expect run_command("sweep table.csv --label x")
       == failure("line 3: column x needs a label of 0 or 1")
+  })
+}
+
+test "a sweep has a line for each run, and says when it met the target" with scenarios {
+  lines = """
+    2,3,sync,4,0,0.000000,0,0.140000,0.310970,1,0.035000,
+    2,3,4,11,1,1.181818,0,0.070000,0.333661,1,0.020000,
+    2,3,0,5,7,0.000000,5,0.070000,0.900486,,,
+    2,1,sync,4,0,0.000000,0,0.040000,0.310970,1,0.010000,
+    2,1,4,4,0,0.000000,0,0.040000,0.310970,1,0.010000,
+    2,1,0,4,0,0.000000,0,0.040000,0.310970,1,0.010000,
+    0.5,3,sync,4,0,0.000000,0,0.140000,0.467997,,,
+    0.5,3,4,11,1,1.181818,0,0.070000,0.407384,3,0.040000,
+    0.5,3,0,5,7,0.000000,5,0.070000,0.645392,,,
+    0.5,1,sync,4,0,0.000000,0,0.040000,0.467997,,,
+    0.5,1,4,4,0,0.000000,0,0.040000,0.467997,,,
+    0.5,1,0,4,0,0.000000,0,0.040000,0.467997,,,
+
+    """
+  grid = "--step 2.0,0.5 --workers 3,1 --bound 4,0"
+  with_tool(() => {
+    write_file("t.csv", seven_rows)
+    expect run_command("sweep t.csv {grid} --passes 4 --delay 10ms --slow 3=25ms --target 0.45")
+      == CommandResult { stdout: header + lines }
   })
 }

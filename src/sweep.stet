@@ -1,6 +1,6 @@
 // Makes a simulated run for each combination of settings, and sums each up in a line of CSV.
 import ./dataset { Dataset }
-import ./history
+import ./history { Simulated }
 import ./keeper { Bound, Step }
 import ./ledger { Ledger }
 import ./report
@@ -9,6 +9,8 @@ import ./training { Count, Plan }
 
 pub const header = "step,workers,bound,accepted,rejected,staleness,unused_rows,seconds,loss,target_pass,target_seconds,test_loss\n"
 
+pub type Target = F64 where it > 0.0 and it.is_finite(), "must be above 0"
+
 pub data Study {
   steps: List<Step>,
   worker_counts: List<Count>,
@@ -16,6 +18,7 @@ pub data Study {
   passes: Count,
   delay: Duration = 0s,
   extra_delays: Map<Size, Duration> = Map(),
+  target: Target? = none,
 }
 
 // What tells one run from the others. The baseline has no bound.
@@ -28,7 +31,11 @@ data Figures {
   unused_rows: Int,
   time: Time,
   loss: F64,
+  reached: Reached?,
 }
+
+// The first pass whose loss met the target, counting from 1, and when it ended.
+data Reached { pass: Int, time: Time }
 
 pub fn Study.settings(self) -> List<Setting> {
   var settings = List<Setting>()
@@ -72,8 +79,8 @@ pub fn Study.line(self, setting: Setting, table: Dataset) -> Text uses nothing {
     "{figures.unused_rows}",
     seconds(figures.time),
     figures.loss.to_fixed(6),
-    "",
-    "",
+    figures.reached.map(reached => "{reached.pass}") else "",
+    figures.reached.map(reached => seconds(reached.time)) else "",
     "",
   ]
   "{setting.step},{setting.workers},{setting.bound_name()},{cells.join(",")}\n"
@@ -92,7 +99,13 @@ fn Study.measure(self, setting: Setting, table: Dataset) -> Figures {
     unused_rows: report.warning(run.history)?.unused_rows else 0,
     time: run.pass_ends[@passes - 1],
     loss: run.history.losses[@passes - 1],
+    reached: if @target is some(target) { first_reached(run, target) } else { none },
   }
+}
+
+fn first_reached(run: Simulated, target: F64) -> Reached? {
+  at = try run.history.losses.find_where(loss => loss <= target)
+  Reached { pass: at + 1, time: run.pass_ends[at] }
 }
 
 // This is of the accepted gradients. A run's first is always one of them.

@@ -40,3 +40,11 @@ test "seconds are exact, however long the run" {
   expect cells(slow, Setting { step: 0.5, workers: 1, bound: each(none, 0) })[7]
     == "48422703193487.572971"
 }
+
+test "the target is compared with the loss before it's rounded" {
+  setting = Setting { step: 0.5, workers: 2, bound: 8 }
+  timed = Study { ..study(3), delay: 1s }
+  loss = history.record_simulated(table.examples, timed.plan(setting)).history.losses[1]
+  (target, expected) = each((loss, "2 2.000000"), (F64.from_bits(loss.bits() - 1), "3 3.000000"))
+  expect cells(Study { ..timed, target }, setting)[9..11].join(" ") == expected
+}
