@@ -35,14 +35,15 @@ data Train {
     names_each_once(slow), "--slow names a worker twice"
 
 data Sweep {
-  label: Text?,                             // the column of 0s and 1s, if it isn't the last
-  step: Steps = Steps { items: [0.5] },     // the base step sizes to try, as in 0.1,0.5
+  label: Text?,  // the column of 0s and 1s, if it isn't the last
+  step: Steps = Steps { items: [0.5] },  // the base step sizes to try, as in 0.1,0.5
   workers: Counts = Counts { items: [4] },  // the counts of workers to try
-  bound: Bounds = Bounds { items: [8] },    // the bounds on staleness to try
-  passes: Count = 20,                       // each pass is as many gradients as there are workers
-  delay: Duration = 0s,                     // how long every worker holds a gradient
-  slow: List<(Count, Duration)>,            // make one worker hold them for longer, as in 3=20ms
-  target: sweep.Target?,                    // report the first pass whose loss is at most this
+  bound: Bounds = Bounds { items: [8] },  // the bounds on staleness to try
+  passes: Count = 20,  // each pass is as many gradients as there are workers
+  delay: Duration = 0s,  // how long every worker holds a gradient
+  slow: List<(Count, Duration)>,  // make one worker hold them for longer, as in 3=20ms
+  target: sweep.Target?,  // report the first pass whose loss is at most this
+  test_file: cli.File?,  // report the loss of each run's final weights on this table
 }
   where slow.all(((worker, _)) => workers.items.any(count => worker <= count)),
     "--slow names a worker above the largest of --workers",
@@ -64,7 +65,8 @@ Sweep is cli.Cli {
   workers as "--workers LIST",
   bound as "--bound LIST",
   target as "--target LOSS",
-  slow as "--slow WORKER=TIME"
+  slow as "--slow WORKER=TIME",
+  test_file as "--test FILE"
 }
 
 // Users number the workers from 1.
@@ -199,11 +201,15 @@ fn run_sweep(table: Path, options: Sweep) {
   study = options.study()
   loaded = dataset.read_labeled(io.read_text(table), options.label)
   for workers in study.worker_counts { check_workers(workers, loaded) }
+  test_text = options.test_file.map(file => io.read_text(file.path()))
+  if test_text is some(text) {
+    sweep.check_test_file(loaded, text) catch e { fail error.other("in the test file: {e}") }
+  }
 
   // Each line is flushed by itself, so that a long sweep shows how far it has got.
   io.with_stdout(add => add(sweep.header))
   for setting in study.settings() {
-    line = study.line(setting, loaded)
+    line = study.line(setting, loaded, test_text)
     io.with_stdout(add => add(line))
   }
 }

@@ -517,3 +517,41 @@ test "a sweep has a line for each run, and says when it met the target" with sce
       == CommandResult { stdout: header + lines }
   })
 }
+
+test "a sweep scores each run on the labeled rows of the test file" with scenarios {
+  lines = """
+    0.5,2,sync,3,0,0.000000,0,21600.000000,0.500258,,,0.629418
+    0.5,2,0,4,2,0.000000,4,14400.000000,0.468247,,,0.523034
+    0.5,2,1,5,1,0.400000,0,14400.000000,0.459556,,,0.541123
+
+    """
+  with_tool(() => {
+    write_file("t.csv", seven_rows)
+    write_file("held.csv", "y,id,b,a\n1,p,-1,1\n\n,q,3,3\n0,r,0.5,2\n")
+    expect run_command(
+      "sweep t.csv --workers 2 --bound 0,1 --passes 3 --delay 1h --slow 2=1h --test held.csv"
+    ) == CommandResult { stdout: header + lines }
+  })
+}
+
+test "a test file with no labels leaves the test loss empty" with scenarios {
+  with_tool(() => {
+    write_file("held.csv", each("x,z\n1,2\n", "x,z,y\n1,2,\n", "x,z,y\n"))
+    expect run_command("sweep table.csv --test held.csv") == run_command("sweep table.csv")
+  })
+}
+
+test "a sweep refuses a test file that score always would, before any run" with scenarios {
+  (text, reason) = each(
+    ("", "the table has no rows"),
+    ("x,y\n1,1\n", "there's no column named z"),
+    ("x,z,y\n1,1,2\n", "line 2: column y needs a label of 0 or 1"),
+    ("x,z\n1.7e308,1.7e308\n1,ten\n", "line 3: column z needs a finite number"),
+  )
+  with_tool(() => {
+    write_file("held.csv", text)
+    expect run_command("sweep table.csv --test held.csv") == failure("in the test file: {reason}")
+    expect run_command("sweep table.csv --test gone.csv")
+      == failure("\"gone.csv\": no such file or folder")
+  })
+}

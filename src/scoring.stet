@@ -53,22 +53,29 @@ pub fn to_csv(scores: [Score]) -> Text {
   text
 }
 
-// Says how well the known labels were predicted, or returns none if there aren't any.
-pub fn summary(scores: [Score]) -> LogLine? {
+// The loss of the rows whose labels are known, or none if there aren't any.
+pub fn mean_loss(scores: [Score]) -> F64? {
   claim (result is none) == every scored in scores { scored.label is none }
 
-  var labeled = 0, right = 0, loss = 0.0
+  var labeled = 0, loss = 0.0
   for scored in scores {
     label = scored.label else continue
     labeled += 1
-    if scored.prediction() == label { right += 1 }
 
     // This is a running mean, since the total could overflow.
     loss += (logistic.loss(scored.margin, label) - loss) / F64(labeled)
   }
 
-  if labeled == 0 { return none }
+  if labeled == 0 { none } else { loss }
+}
 
+// Says how well the known labels were predicted, or returns none if there aren't any.
+pub fn summary(scores: [Score]) -> LogLine? {
+  claim (result is none) == every scored in scores { scored.label is none }
+
+  loss = try mean_loss(scores)
+  labeled = scores.count(scored => scored.label is not none)
+  right = scores.count(scored => scored.label == scored.prediction())
   shown = system.unquoted_line(loss.to_fixed(6))  // Otherwise a long number would be quoted.
   "{right} of {labeled} predictions are right, and the loss is {shown}"
 }

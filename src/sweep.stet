@@ -3,8 +3,10 @@ import ./dataset { Dataset }
 import ./history { Simulated }
 import ./keeper { Bound, Step }
 import ./ledger { Ledger }
+import ./model { Model }
 import ./report
 import ./schedule { Time }
+import ./scoring
 import ./training { Count, Plan }
 
 pub const header = "step,workers,bound,accepted,rejected,staleness,unused_rows,seconds,loss,target_pass,target_seconds,test_loss\n"
@@ -32,6 +34,7 @@ data Figures {
   time: Time,
   loss: F64,
   reached: Reached?,
+  test_loss: F64?,
 }
 
 // The first pass whose loss met the target, counting from 1, and when it ended.
@@ -69,9 +72,14 @@ fn baseline(plan: Plan) -> Plan {
   Plan { ..plan, workers: 1, extra_delays: Map.of_pairs([(0, longest)]) }
 }
 
+// Fails if `score` would refuse the test file whatever the weights. Zero weights can't overflow.
+pub fn check_test_file(table: Dataset, test_text: Str) {
+  _ = scoring.score(Model(table, List.filled(table.feature_names.size + 1, 0.0)), test_text)
+}
+
 // Makes the setting's run, and returns its line.
-pub fn Study.line(self, setting: Setting, table: Dataset) -> Text uses nothing {
-  figures = @measure(setting, table)
+pub fn Study.line(self, setting: Setting, table: Dataset, test_text: Str?) -> Text uses nothing {
+  figures = @measure(setting, table, test_text)
   cells: List<Text> = [
     "{figures.accepted}",
     "{figures.rejected}",
@@ -81,7 +89,7 @@ pub fn Study.line(self, setting: Setting, table: Dataset) -> Text uses nothing {
     figures.loss.to_fixed(6),
     figures.reached.map(reached => "{reached.pass}") else "",
     figures.reached.map(reached => seconds(reached.time)) else "",
-    "",
+    figures.test_loss.map(loss => loss.to_fixed(6)) else "",
   ]
   "{setting.step},{setting.workers},{setting.bound_name()},{cells.join(",")}\n"
 }
@@ -90,8 +98,9 @@ fn Setting.bound_name(self) -> Text {
   if @bound is some(bound) { "{bound}" } else { "sync" }
 }
 
-fn Study.measure(self, setting: Setting, table: Dataset) -> Figures {
+fn Study.measure(self, setting: Setting, table: Dataset, test_text: Str?) -> Figures {
   run = history.record_simulated(table.examples, @plan(setting))
+  trained = Model(table, run.history.final_parameters().weights)
   Figures {
     accepted: run.history.ledger.total.accepted,
     rejected: run.history.ledger.total.rejected,
@@ -100,6 +109,11 @@ fn Study.measure(self, setting: Setting, table: Dataset) -> Figures {
     time: run.pass_ends[@passes - 1],
     loss: run.history.losses[@passes - 1],
     reached: if @target is some(target) { first_reached(run, target) } else { none },
+    test_loss: if test_text is some(text) {
+      scoring.mean_loss(scoring.score(trained, text))
+    } else {
+      none
+    },
   }
 }
 

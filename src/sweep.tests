@@ -9,7 +9,7 @@ const table = Dataset {
 fn study(passes: Count) -> Study { Study { steps: [], worker_counts: [], bounds: [], passes } }
 
 fn cells(of: Study, setting: Setting) -> List<Text> {
-  of.line(setting, table).trim().split(',').map(cell => "{cell}")
+  of.line(setting, table, none).trim().split(',').map(cell => "{cell}")
 }
 
 test "the runs go by step, workers and bound, as given, with each baseline first" {
