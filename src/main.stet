@@ -208,9 +208,20 @@ fn run_sweep(table: Path, options: Sweep) {
 
   // Each line is flushed by itself, so that a long sweep shows how far it has got.
   io.with_stdout(add => add(sweep.header))
-  for setting in study.settings() {
-    line = study.line(setting, loaded, test_text)
+  settings = study.settings()
+  var overflowed = 0
+  for setting in settings {
+    line = study.line(setting, loaded, test_text) catch sweep.Overflow(e) {
+      Log.line("stale: {setting}: {e}")
+      overflowed += 1
+      setting.empty_line()
+    }
+
     io.with_stdout(add => add(line))
+  }
+
+  if overflowed > 0 {
+    fail error.other("{overflowed} of {settings.size} runs overflowed")
   }
 }
 

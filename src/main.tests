@@ -555,3 +555,48 @@ test "a sweep refuses a test file that score always would, before any run" with 
       == failure("\"gone.csv\": no such file or folder")
   })
 }
+
+test "a run that overflows doesn't stop the rest of a sweep" with scenarios {
+  lines = """
+    2.5,1,sync,,,,,,,,,
+    2.5,1,8,,,,,,,,,
+    0.5,1,sync,1,0,0.000000,0,0.000000,0.000000,,,
+    0.5,1,8,1,0,0.000000,0,0.000000,0.000000,,,
+
+    """
+  reason = "the numbers overflowed in pass 1: use a smaller step, or scale the features down"
+  stderr = """
+    stale: step 2.5, workers 1, bound sync: {reason}
+    stale: step 2.5, workers 1, bound 8: {reason}
+    stale: 2 of 4 runs overflowed
+
+    """
+  with_tool(() => {
+    write_file("t.csv", "x,y\n1.5e154,1\n")
+    expect run_command("sweep t.csv --step 2.5,0.5 --workers 1 --passes 1")
+      == CommandResult { exit_code: 1, stdout: header + lines, stderr }
+  })
+}
+
+// The weight and the bias are half the step, so at a step of 2 the first row's log odds are 0.
+test "nor does one that overflows on the test file, even in a row with no label" with scenarios {
+  lines = """
+    4,1,sync,,,,,,,,,
+    4,1,8,,,,,,,,,
+    2,1,sync,1,0,0.000000,0,0.000000,0.126928,,,0.693147
+    2,1,8,1,0,0.000000,0,0.000000,0.126928,,,0.693147
+
+    """
+  stderr = """
+    stale: step 4, workers 1, bound sync: the numbers overflowed on line 3 of the test file
+    stale: step 4, workers 1, bound 8: the numbers overflowed on line 3 of the test file
+    stale: 2 of 4 runs overflowed
+
+    """
+  with_tool(() => {
+    write_file("t.csv", "x,y\n1,1\n")
+    write_file("held.csv", "x,y\n-1,1\n1e308,\n")
+    expect run_command("sweep t.csv --step 4,2 --workers 1 --passes 1 --test held.csv")
+      == CommandResult { exit_code: 1, stdout: header + lines, stderr }
+  })
+}

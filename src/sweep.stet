@@ -26,6 +26,10 @@ pub data Study {
 // What tells one run from the others. The baseline has no bound.
 pub data Setting { step: Step, workers: Count, bound: Bound? }
 
+pub Setting is Shown {
+  fn text(self) -> LogLine { "step {@step}, workers {@workers}, bound {@bound_name()}" }
+}
+
 data Figures {
   accepted: Int,
   rejected: Int,
@@ -39,6 +43,17 @@ data Figures {
 
 // The first pass whose loss met the target, counting from 1, and when it ended.
 data Reached { pass: Int, time: Time }
+
+pub type Overflow = in_training(history.Overflow) | in_test_file(line: Int)
+
+pub Overflow is Shown {
+  fn text(self) -> LogLine {
+    match self {
+      :in_training(overflow) => "{overflow}"
+      :in_test_file(line) => "the numbers overflowed on line {line} of the test file"
+    }
+  }
+}
 
 pub fn Study.settings(self) -> List<Setting> {
   var settings = List<Setting>()
@@ -91,7 +106,14 @@ pub fn Study.line(self, setting: Setting, table: Dataset, test_text: Str?) -> Te
     figures.reached.map(reached => seconds(reached.time)) else "",
     figures.test_loss.map(loss => loss.to_fixed(6)) else "",
   ]
-  "{setting.step},{setting.workers},{setting.bound_name()},{cells.join(",")}\n"
+  setting.line(cells)
+}
+
+// The line of a run that overflowed.
+pub fn Setting.empty_line(self) -> Text { @line(List.filled(9, "")) }
+
+fn Setting.line(self, figures: [Text]) -> Text {
+  "{@step},{@workers},{@bound_name()},{figures.join(",")}\n"
 }
 
 fn Setting.bound_name(self) -> Text {
@@ -99,7 +121,10 @@ fn Setting.bound_name(self) -> Text {
 }
 
 fn Study.measure(self, setting: Setting, table: Dataset, test_text: Str?) -> Figures {
-  run = history.record_simulated(table.examples, @plan(setting))
+  run = history.record_simulated(table.examples, @plan(setting)) catch history.Overflow(e) {
+    fail Overflow.in_training(e)
+  }
+
   trained = Model(table, run.history.final_parameters().weights)
   Figures {
     accepted: run.history.ledger.total.accepted,
@@ -109,12 +134,16 @@ fn Study.measure(self, setting: Setting, table: Dataset, test_text: Str?) -> Fig
     time: run.pass_ends[@passes - 1],
     loss: run.history.losses[@passes - 1],
     reached: if @target is some(target) { first_reached(run, target) } else { none },
-    test_loss: if test_text is some(text) {
-      scoring.mean_loss(scoring.score(trained, text))
-    } else {
-      none
-    },
+    test_loss: if test_text is some(text) { test_loss(trained, text) } else { none },
   }
+}
+
+fn test_loss(trained: Model, text: Str) -> F64? {
+  scores = scoring.score(trained, text) catch scoring.TooLarge { line } {
+    fail Overflow.in_test_file(line)
+  }
+
+  scoring.mean_loss(scores)
 }
 
 fn first_reached(run: Simulated, target: F64) -> Reached? {
