@@ -600,3 +600,64 @@ test "nor does one that overflows on the test file, even in a row with no label"
       == CommandResult { exit_code: 1, stdout: header + lines, stderr }
   })
 }
+
+// Copies a run's cells from `accepted` to `unused_rows`, and then its two losses, out of what
+// `train --simulate` and `score` print.
+fn copied_by_hand(options: Str) -> List<Text> {
+  trained = run_command("train t.csv --simulate --out model.json {options}")
+  tables = trained.stdout.split_text("\n\n").map(table => table.lines()[1..].map(words))
+  total = tables[1][tables[1].size - 1]
+  staleness = tables[1][..tables[1].size - 1].sum(row => number(row[0]) * number(row[1]))
+  scored = words(run_command("score model.json held.csv").stderr)
+  [
+    total[1],
+    total[2],
+    (F64(staleness) / F64(number(total[1]))).to_fixed(6),
+    if trained.stderr.cut_text(" so ").1 is some(rest) { words(rest)[0] } else { "0" },
+    tables[0][tables[0].size - 1][4],
+    scored[scored.size - 1],
+  ]
+}
+
+fn words(text: Str) -> List<Text> { text.words().map(word => "{word}") }
+fn number(text: Str) -> Int { text.to_int() else panic("{text} isn't a number") }
+
+type Workers = Int where 1 <= it <= 7
+type Few = Int where 0 <= it <= 4
+
+test "each line of a sweep is what train and score give for that run alone" (
+  counts: [Workers; 2],
+  bounds: [Few; 2],
+  delay: Few,
+  extra: Few,
+  slow_worker: Workers,
+) with scenarios {
+  slow = min(slow_worker, max(counts[0], counts[1]))
+  shared_options = "--passes 3 --delay {delay}ms"
+  with_tool(() => {
+    write_file("t.csv", seven_rows)
+    write_file("held.csv", "y,b,a\n1,-1,1\n,3,3\n0,0.5,2\n")
+    grid = "--step 2,0.25 --workers {counts[0]},{counts[1]} --bound {bounds[0]},{bounds[1]}"
+    swept =
+      run_command("sweep t.csv {grid} {shared_options} --slow {slow}={extra}ms --test held.csv")
+    lines = swept.stdout.lines()[1..]
+    expect swept.exit_code == 0 and swept.stderr == "" and lines.size == 12
+    for line in lines {
+      cells = line.split(',').map(cell => "{cell}")
+      own = if cells[2] == "sync" {
+        "--workers 1"
+      } else {
+        "--workers {cells[1]} --bound {cells[2]}"
+      }
+
+      slowed = if cells[2] != "sync" and slow <= number(cells[1]) {
+        " --slow {slow}={extra}ms"
+      } else {
+        ""
+      }
+
+      expect cells[3..7] + [cells[8], cells[11]]
+        == copied_by_hand("--step {cells[0]} {own} {shared_options}{slowed}")
+    }
+  })
+}
