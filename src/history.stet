@@ -68,14 +68,21 @@ pub fn record(examples: [Example], plan: Plan) -> History {
 pub fn record_simulated(examples: [Example], plan: Plan) -> Simulated uses nothing {
   require plan.workers <= examples.size
 
-  var counted = Ledger(plan.workers), pass_ends = List<Time>()
-  shard_sizes = simulation.run(examples, plan, (gradient, verdict, after, time) => {
-    counted.add(gradient.worker, verdict, after)
-    if counted.passes.size > pass_ends.size { pass_ends.push(time) }
-  })
+  // It's all from a run with these examples and this plan.
+  claim before simulation.run(table, planned) {
+    identical(table, examples) and identical(planned, plan)
+  }
 
-  losses = measure_losses(counted, examples)
-  Simulated { history: History { ledger: counted, losses, shard_sizes }, pass_ends }
+  claim if succeeds {
+    last simulation.run returned run
+      and identical(result.history.ledger, run.ledger)
+      and identical(result.history.shard_sizes, run.shard_sizes)
+      and identical(result.pass_ends, run.pass_ends)
+  }
+
+  simulation.Run { ledger, pass_ends, shard_sizes } = take simulation.run(examples, plan)
+  losses = measure_losses(ledger, examples)
+  Simulated { history: History { ledger, losses, shard_sizes }, pass_ends }
 }
 
 // Returns the loss at the end of each pass, and fails at the first pass that overflowed.

@@ -105,6 +105,21 @@ fn check_workers(workers: Count, loaded: Dataset) {
 }
 
 fn record(examples: [Example], options: Train) -> History {
+  // It's the history of a run on these examples, by the clock that was asked for.
+  claim if succeeds {
+    if options.simulate {
+      last history.record_simulated(used, _) returned run
+        and identical(used, examples)
+        and identical(result, run.history)
+    } else {
+      last history.record(used, _) returned run
+        and identical(used, examples)
+        and identical(result, run)
+    }
+  }
+
+  claim if options.simulate { history.record never called }
+
   if options.simulate {
     history.record_simulated(examples, options.plan()).history
   } else {

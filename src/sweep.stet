@@ -89,11 +89,15 @@ fn baseline(plan: Plan) -> Plan {
 
 // Fails if `score` would refuse the test file whatever the weights. Zero weights can't overflow.
 pub fn check_test_file(table: Dataset, test_text: Str) {
+  proved require dataset.are_distinct(table.feature_names)
+
   _ = scoring.score(Model(table, List.filled(table.feature_names.size + 1, 0.0)), test_text)
 }
 
 // Makes the setting's run, and returns its line.
 pub fn Study.line(self, setting: Setting, table: Dataset, test_text: Str?) -> Text uses nothing {
+  proved require dataset.are_distinct(table.feature_names)
+
   figures = @measure(setting, table, test_text)
   cells: List<Text> = [
     "{figures.accepted}",
@@ -121,6 +125,8 @@ fn Setting.bound_name(self) -> Text {
 }
 
 fn Study.measure(self, setting: Setting, table: Dataset, test_text: Str?) -> Figures {
+  proved require dataset.are_distinct(table.feature_names)
+
   run = history.record_simulated(table.examples, @plan(setting)) catch history.Overflow(e) {
     fail Overflow.in_training(e)
   }

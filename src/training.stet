@@ -24,6 +24,8 @@ fn Plan.delay_of(self, worker: Size) -> Duration { @delay + @extra_delay_of(work
 
 // The same in microseconds, for the simulated clock. Unlike a sum of Durations, it's never clamped.
 pub fn Plan.round_of(self, worker: Size) -> Int {
+  claim result == @delay.micros() + (@extra_delays.get(worker) else 0s).micros()
+
   @delay.micros() + @extra_delay_of(worker).micros()
 }
 
@@ -148,7 +150,7 @@ fn work(worker: Size, shard: [Example], delay: Duration, first: Parameters) {
   }
 }
 
-spec fn is_computed_from(gradient: Gradient, read: Parameters, shard: [Example]) -> Bool {
+pub spec fn is_computed_from(gradient: Gradient, read: Parameters, shard: [Example]) -> Bool {
   gradient.version == read.version
     and if logistic.gradient(read.weights, shard) returns slopes {
       identical(gradient.slopes, slopes)
