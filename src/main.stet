@@ -213,6 +213,18 @@ fn train(table: Path, options: Train) {
 }
 
 fn run_sweep(table: Path, options: Sweep) {
+  // Nothing is printed until the table, the counts of workers and the test file have passed.
+  claim before io.with_stdout(_) {
+    dataset.read_labeled returned _
+      and (every workers in options.workers.items { check_workers(workers, _) returned _ })
+      and (options.test_file is none or sweep.check_test_file returned _)
+  }
+
+  // A sweep that succeeds had no run that overflowed.
+  claim if succeeds { Study.line never failed }
+
+  claim never uses files except [files.read]
+
   study = options.study()
   loaded = dataset.read_labeled(io.read_text(table), options.label)
   for workers in study.worker_counts { check_workers(workers, loaded) }

@@ -67,7 +67,26 @@ pub fn Study.settings(self) -> List<Setting> {
   settings
 }
 
+// The plan has the setting's numbers and the study's passes and delays, whatever its lists hold.
+spec fn is_plan_for(study: Study, setting: Setting, plan: Plan) -> Bool {
+  identical(plan.step, setting.step) and plan.passes == study.passes and match setting.bound {
+    some(bound) => plan.workers == setting.workers
+      and plan.bound == bound
+      and plan.delay == study.delay
+      and identical(plan.extra_delays, study.extra_delays)
+    none => plan.workers == 1
+      and (every worker in 0..setting.workers { round_in(study, worker) <= plan.round_of(0) })
+      and any worker in 0..setting.workers { round_in(study, worker) == plan.round_of(0) }
+  }
+}
+
+spec fn round_in(study: Study, worker: Size) -> Int {
+  study.delay.micros() + (study.extra_delays.get(worker) else 0s).micros()
+}
+
 fn Study.plan(self, setting: Setting) -> Plan {
+  claim is_plan_for(self, setting, result)
+
   plan = Plan {
     workers: setting.workers,
     step: setting.step,
@@ -127,6 +146,27 @@ fn Setting.bound_name(self) -> Text {
 fn Study.measure(self, setting: Setting, table: Dataset, test_text: Str?) -> Figures {
   proved require dataset.are_distinct(table.feature_names)
 
+  // The figures are those of one simulated run, on the whole table.
+  claim history.record_simulated.calls.size <= 1
+  claim before history.record_simulated(examples, plan) {
+    identical(examples, table.examples) and is_plan_for(self, setting, plan)
+  }
+
+  claim if succeeds {
+    last history.record_simulated returned run
+      and result.accepted == run.history.ledger.total.accepted
+      and result.rejected == run.history.ledger.total.rejected
+      and run.pass_ends.last() == result.time
+      and run.history.losses.last() is some(loss)
+      and identical(result.loss, loss)
+  }
+
+  // No gradient is lost or counted twice.
+  claim if succeeds {
+    result.accepted + result.rejected
+      == @passes * (if setting.bound is none { 1 } else { setting.workers })
+  }
+
   run = history.record_simulated(table.examples, @plan(setting)) catch history.Overflow(e) {
     fail Overflow.in_training(e)
   }
@@ -153,6 +193,15 @@ fn test_loss(trained: Model, text: Str) -> F64? {
 }
 
 fn first_reached(run: Simulated, target: F64) -> Reached? {
+  spec losses = run.history.losses
+  claim match result {
+    none => every loss in losses { not loss <= target }
+    some(reached) => 1 <= reached.pass <= losses.size
+      and losses[reached.pass - 1] <= target
+      and (every loss in losses[..reached.pass - 1] { not loss <= target })
+      and run.pass_ends.get(reached.pass - 1) == reached.time
+  }
+
   at = try run.history.losses.find_where(loss => loss <= target)
   Reached { pass: at + 1, time: run.pass_ends[at] }
 }
