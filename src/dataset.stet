@@ -98,6 +98,8 @@ pub fn read_labeled(text: Str, label_name: Str?) -> Dataset {
   while reader.next() {
     // Each row that has been read is one example.
     invariant is_after_row(reader, cells_in(text), examples.size)
+
+    // Each of those has its own row's features.
     invariant every at, example in examples {
       has_features(text, at + 1, feature_names, example.features)
     }
