@@ -14,7 +14,8 @@ each with a step of `step / (1 + staleness)`, or rejects it if it's staler than 
 `train` reads a CSV table whose first row names its columns. One column has the labels, 0 or 1, and
 the others are numeric features. They're used as they are, so give them similar scales, near 1. When
 the run ends, it prints the loss after each pass, the accepted and rejected gradients by staleness
-and by worker, and the final weights. The timing is real, so two runs can differ.
+and by worker, and the final weights. The timing is real, so two runs can differ, unless you pass
+`--simulate`.
 
 | Option | Default | Meaning |
 |-|-|-|
@@ -25,12 +26,19 @@ and by worker, and the final weights. The timing is real, so two runs can differ
 | `--passes N` | 20 | a pass is as many gradients as there are workers, whoever sent them |
 | `--delay TIME` | 0s | how long every worker holds a gradient before sending it |
 | `--slow WORKER=TIME` | | how much longer one worker holds it. Workers count from 1. Repeat it for others |
+| `--simulate` | | run on a simulated clock |
 | `--out MODEL` | | save the final weights, as JSON |
 
 Use `--delay` with `--slow` on a small table, or the fast workers will do the whole run while the slow
 one holds its first gradient. N equal workers have a staleness of about N - 1, so a lower bound can
-shut some of them out altogether. Each wait runs over by about 0.1 ms, so keep `--delay` at 1 ms
-or more.
+shut some of them out altogether. On the real clock, each wait runs over by about 0.1 ms, so keep
+`--delay` at 1 ms or more.
+
+With `--simulate`, nothing waits, and the same command always prints the same output. Every worker
+reads version 0 at time 0, and a gradient arrives one *round* after its worker's read: `--delay` plus
+that worker's `--slow`. Nothing else takes time. Gradients that are due together arrive in the order of
+their reads, and the first reads go by worker number. A worker reads again as soon as its gradient is
+judged, before the next arrives.
 
 If any worker ends the run with no accepted gradient, `train` says so on standard error, and counts
 the rows in those workers' shards. The report, the model and the exit code are as usual.
@@ -42,14 +50,55 @@ columns. If any rows have labels, it prints the accuracy and the loss of just th
 error. A label cell that's empty or only spaces means that the label isn't known, and its row is
 scored like any other. `train` needs every label.
 
-Both commands refuse a table that repeats a column's name, or has a space outside a cell's quotes, as
+All commands refuse a table that repeats a column's name, or has a space outside a cell's quotes, as
 in `"a", "b"`. They also refuse a first row of only numbers, since it can't be told from a missing header.
 
 A blank line is one that's empty, or has only spaces and tabs, outside quotes. In a table of one
-column, one between the header and the last row is a missing value, and both commands refuse it. All
+column, one between the header and the last row is a missing value, and every command refuses it. All
 others are ignored. They get no row number, but count in the line numbers of messages.
 
 The exit code is 2 for a mistake in the command line, and 1 if the work can't be done.
+
+## Running a study
+
+`sweep` makes a simulated run for every combination of `--step`, `--workers` and `--bound`, each of
+which takes a list. It also takes `--label`, `--passes`, `--delay` and `--slow`. All have `train`'s
+defaults. A run ignores `--slow` for a worker that it doesn't have.
+
+    tmp/stale sweep samples/train.csv --workers 4,16 --bound 2,8,32 --delay 10ms --slow 1=40ms --target 0.38 --test samples/test.csv
+
+    step,workers,bound,accepted,rejected,staleness,unused_rows,seconds,loss,target_pass,target_seconds,test_loss
+    0.5,4,sync,20,0,0.000000,0,1.000000,0.371963,18,0.900000,0.296910
+    0.5,4,2,75,5,1.960000,15,0.250000,0.361094,15,0.190000,0.274288
+    0.5,4,8,75,5,1.960000,15,0.250000,0.361094,15,0.190000,0.274288
+    0.5,4,32,80,0,2.925000,0,0.250000,0.362381,15,0.190000,0.276840
+    0.5,16,sync,20,0,0.000000,0,1.000000,0.371963,18,0.900000,0.296910
+    0.5,16,2,63,257,1.952381,51,0.250000,0.403307,,,0.317143
+    0.5,16,8,189,131,7.809524,27,0.250000,0.375351,18,0.190000,0.246751
+    0.5,16,32,316,4,13.718354,0,0.250000,0.358412,13,0.140000,0.276766
+
+There's a line for each run, by step, then workers, then bound. Each step and count of workers begins
+with a baseline, whose bound is `sync`. It stands for waiting for everyone on every pass, so nothing is
+stale. It's the run of one worker with the whole table, whose round is the longest of those workers'.
+
+| Column | Meaning |
+|-|-|
+| `accepted`, `rejected` | the run's totals of gradients |
+| `staleness` | the mean over the accepted gradients |
+| `unused_rows` | the rows that were never learned from. It stands in for `train`'s warning |
+| `seconds`, `loss` | the simulated time and the loss at the end of the last pass. A pass ends when its last gradient arrives |
+| `target_pass`, `target_seconds` | the first pass whose loss, before rounding, is at most `--target LOSS`, and when it ended. Empty if there's no such pass, or no target |
+| `test_loss` | the loss that `score` would give the final weights on `--test FILE`. Empty if there's no file, or no row has a label |
+
+Read each line against the `sync` line above it. Here, waiting for the slow worker takes 0.9 s to
+reach the target. Four workers that don't wait reach it in 0.19 s, though a bound of 2 or 8 shuts out
+the slow one and its 15 rows. With 16 workers, a bound of 2 rejects most gradients, leaves 51 of the 60
+rows unused and never reaches the target, while a bound of 32 uses every row and gets there soonest.
+A baseline's pass is one step, and another run's is up to one for each worker, so compare them by time.
+
+The options, the table and the test file are checked before any run. A run that overflows, in
+training or on the test file, has just its first three cells filled. Standard error names it, the
+other runs go on, and the sweep exits with 1.
 
 ## What's proved
 
@@ -62,9 +111,9 @@ The exit code is 2 for a mistake in the command line, and 1 if the work can't be
 - No worker's gradient for a given version is applied twice.
 - Its count of the gradients received rises by one for each.
 
-That it's set up with your `--step` and `--bound` is only tested.
+A simulated run has the same keeper. That it's set up with your `--step` and `--bound` is only tested.
 
-**The workers:**
+**The workers,** in a real run:
 - Every row of the table becomes one example, and is in exactly one shard. No shard is empty, and
   their sizes differ by at most one.
 - In a run that finishes, each worker ran once, on its own shard.
@@ -77,6 +126,29 @@ That it's set up with your `--step` and `--bound` is only tested.
 
 These stop at the mailbox. It's only tested that each gradient gets from there to the keeper, that
 the reply has the current parameters, and that a run ends, after workers × passes gradients.
+
+**A simulated run:**
+- It can't read a clock, wait or reach anything else outside the table and its settings. The compiler
+  checks this, and the same of each line of a sweep.
+- The whole table is dealt as above. The first reads go by worker number, and after that a worker
+  reads as soon as its gradient is judged. Each gradient comes from its worker's shard and the
+  keeper's latest parameters, and is held for that worker's round.
+- A gradient arrives exactly when it's due, and ties go by the order of the reads.
+- Exactly workers × passes gradients are computed. Each reaches the keeper once, and is counted once.
+
+Which workers send the last gradients, and the time that's noted for each pass, are only tested.
+
+**A sweep:**
+- Each line's counts, time and loss come from one simulated run on the whole table, with that line's
+  settings and the sweep's passes and delays, whatever else is in the lists. A baseline's run has one
+  worker, whose round is the longest of those that it stands for.
+- Its accepted and rejected gradients add up to the run's workers × passes.
+- The search for the target finds the first pass that meets it, and that pass's time, if there is one.
+- No output is printed until the table, each count of workers and the test file have been through
+  their checks. It writes no file, and it fails if any run overflowed.
+
+What those checks refuse is only tested. So are the order of the lines, putting the figures into
+their cells, the mean staleness, the unused rows, the test loss and the exit codes.
 
 **The report:**
 - Every gradient that the keeper was given is counted once, with its worker and the keeper's verdict.
@@ -118,6 +190,9 @@ Besides what's named above:
 - The run as a whole. Simulations try many orders of the workers against a plain model, and after
   every step they compare the running keeper's version and weights with the spec's. Another model
   works out the report's counts from the workers' delays. Scripts run the built program on real threads.
+- The simulated run as a whole, against a plain model, and each line of a sweep against what
+  `train --simulate` and `score` print. A script runs the same large simulated commands side by side,
+  and compares their output.
 - The loss and its gradient, how well the shuffle mixes, how long the waits really last, the options,
   reading labels, the accuracy and loss that `score` prints, that those leave out the rows with
   blank labels, and that a failed save leaves the old model or the new one.
