@@ -1,5 +1,11 @@
 # Notes
 
+## Open questions
+- In which units should a scaled run report its weights? The ticket doesn't say. They're those of the
+  scaled features, as if the table had been scaled by hand, and the model keeps each column's scale
+  beside them. In the table's own units, a weight can overflow, and a column with a large mean and a
+  small deviation would cost the scores their digits, which would break rule 15.
+
 ## Rules that must always hold
 1. The version rises by exactly one for each gradient applied, and at no other time.
 2. A gradient that is staler than the bound never changes the weights. It is rejected and counted.
@@ -14,6 +20,10 @@
 11. A simulated run keeps every rule of a real one: rules 1 to 4, and each gradient counted once.
 12. The same simulated command always prints the same output, however busy the machine is.
 13. Each line of a sweep is what `train --simulate` gives for that run, whatever else is in the sweep.
+14. Multiplying a column by a positive number, or adding a number to it, doesn't change the losses of
+    a scaled, simulated run, apart from rounding.
+15. Scoring the training table with a scaled run's model gives the loss of its last pass, apart from
+    rounding.
 
 ## Other rules
 - The weights and the bias start at zero, and every worker begins by reading version 0.
@@ -43,3 +53,10 @@
 - A sweep prints each line as its run ends.
 - A run overflows on the test file whenever `score` would refuse it with that run's weights, even for
   a row that has no label.
+- With `--scale`, a column is constant only if its numbers are exactly equal once they're read. A
+  difference in the last digit is scaled up like any other.
+- A second file must still have a column that was constant in a scaled run, but its cells may hold
+  anything, even text or nothing.
+- A row of a second file is too large to score if one of its scaled numbers overflows. In a sweep,
+  that's an overflow of each run, and not a fault that's found before the runs.
+- A saved model is refused if it has scales, but not one for each weight.
