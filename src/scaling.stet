@@ -1,0 +1,38 @@
+// Takes a column's mean from each of its numbers, and divides by its standard deviation.
+import math
+
+// A column that has the same number in every row is constant, and counts as 0.
+pub type Scale = constant | varying(Spread)
+
+type Positive = F64 where it > 0.0, "must be above 0"
+
+// The other three are in multiples of `unit`, a power of two near the column's largest magnitude,
+// so that no sum or square overflows or vanishes. `mean_remainder` is what rounding took from
+// `mean`, which matters if the numbers differ only in their last digits.
+pub data Spread { unit: Positive, mean: F64, mean_remainder: F64, deviation: Positive }
+
+const max_exponent = 1023  // A float has no larger power of two.
+
+// The numbers have to be finite. The variance divides by how many there are.
+pub fn measure(column: [F64]) -> Scale {
+  if column.all(number => number == column[0]) { return :constant }
+
+  var largest = 0.0
+  for number in column { largest = max(largest, number.abs()) }
+  unit = F64(1).ldexp(min(largest.frexp().1, max_exponent))
+
+  mean = mean_of(column, number => number / unit)
+  mean_remainder = mean_of(column, number => number / unit - mean)
+  variance = mean_of(column, number => (number / unit - mean - mean_remainder).powi(2))
+  :varying(Spread { unit, mean, mean_remainder, deviation: variance.sqrt() })
+}
+
+fn mean_of(column: [F64], term: fn(F64) -> F64) -> F64 {
+  math.sum_of(column, term) / F64(column.size)
+}
+
+// It's infinite for a number that's more deviations from the mean than a float can hold.
+pub fn Scale.apply(self, number: F64) -> F64 {
+  :varying(spread) = self else return 0.0
+  (number / spread.unit - spread.mean - spread.mean_remainder) / spread.deviation
+}

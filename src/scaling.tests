@@ -1,0 +1,60 @@
+type Finite = F64 where it.is_finite()
+
+fn scaled(column: [F64]) -> List<F64> {
+  scale = measure(column)
+  column.map(number => scale.apply(number))
+}
+
+// The ticket's words, in whole numbers up to the last division.
+fn scaled_by_hand(column: [i8]) -> List<F64> {
+  total = column.sum(number => Int(number))
+  gaps = column.map(number => Int(number) * column.size - total)
+  squares = gaps.sum(gap => gap * gap)
+  gaps.map(gap => if squares == 0 {
+    0.0
+  } else {
+    F64(gap) / (F64(squares) / F64(gaps.size)).sqrt()
+  })
+}
+
+fn expect_near(found: [F64], expected: [F64]) {
+  expect found.size == expected.size
+  for at, number in found { expect number.is_near(expected[at], 1e-12) }
+}
+
+test "the variance divides by the number of rows" {
+  expect scaled([2.0, 4.0, 4.0, 4.0, 5.0, 5.0, 7.0, 9.0])
+    == [-1.5, -0.5, -0.5, -0.5, 0.0, 0.0, 1.0, 2.0]
+}
+
+test "a column scales as it does by hand, whatever its size" (column: List<i8>) {
+  factor = each(1.0, 0.1, 1e200, 1e-200, 1.4e306, 5e-324)
+  expect_near(scaled(column.map(number => F64(number) * factor)), scaled_by_hand(column))
+}
+
+// A float holds each of these sums exactly, but seldom their mean.
+test "a column scales as it does by hand, however far it is from 0" (column: List<i8>) {
+  offset = each(1900.0, 1.7e12, 9e15, -9e15)
+  expect_near(scaled(column.map(number => F64(number) + offset)), scaled_by_hand(column))
+}
+
+test "any two different numbers scale to -1 and 1" (first: Finite, second: Finite) {
+  low = min(first, second)
+  high = each(max(first, second), low.nextafter(F64.max_value()))
+  if low < high { expect_near(scaled([low, high]), [-1.0, 1.0]) }
+}
+
+test "the largest numbers scale, though their difference overflows" {
+  most = F64.max_value()
+  expect_near(scaled([most, most, most, most, -most]), [0.5, 0.5, 0.5, 0.5, -2.0])
+  expect measure([most / 2.0, most]).apply(-most).is_near(-7.0, 1e-12)
+}
+
+test "a constant column counts as 0, and so does any other number in it" (
+  number: Finite,
+  other: Finite,
+) {
+  expect measure(List.filled(each(1, 3, 7), number)).apply(other) == 0.0
+}
+
+test "the two zeros are the same number" { expect measure([0.0, -0.0]) is :constant }
