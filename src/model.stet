@@ -1,8 +1,12 @@
 // The final weights, by the names of their columns.
 import json { Json }
 import ./dataset { Dataset }
+import ./scaling { Scale }
 
-pub data Model { label: Text, weights: Map<Text, F64>, bias: F64 }
+// After a scaled run, each weight applies to its column's number once that has been scaled.
+pub data Model { label: Text, weights: Map<Text, F64>, bias: F64, scales: Map<Text, Scale>? = none }
+  where scales is not some(known) or weights.all((name, _) => known.has(name)),
+    "each weight needs a scale"
 
 Model is Json { is_saved = true }
 

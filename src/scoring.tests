@@ -98,3 +98,24 @@ test "a table of one column is scored line for line, or refused at its first gap
     expect line is :number(number) and scores[at].margin == F64(number)
   }
 }
+
+// Column a has a mean of 12 and a deviation of 2, and b is constant.
+fn scaled_model() -> Model {
+  scales: Map<Text, scaling.Scale> =
+    Map.of_pairs([("b", :constant), ("a", scaling.measure([10.0, 14.0]))])
+  Model { ..sample_model(), scales }
+}
+
+test "each number is scaled by its own column's scale, whatever the other rows hold" (
+  rows: List<(i8, i8)>,
+) {
+  text = "b,a\n" + rows.map(((a, b)) => "{b}e305,{a}\n").join("")
+  expect score(scaled_model(), text).map(scored => scored.margin)
+    == rows.map(((a, _)) => 2.0 * (F64(a) - 12.0) / 2.0 + 1.0)
+}
+
+test "a number that overflows as it's scaled is too large to score" {
+  scales: Map<Text, scaling.Scale> = Map.of_pairs([("x", scaling.measure([1e-200, 3e-200]))])
+  model = Model { label: "y", weights: Map.of_pairs([("x", each(1.0, 0.0))]), bias: 0.0, scales }
+  expect score(model, "x\n1e100\n1e200\n") fails TooLarge { line: 3 }
+}
