@@ -2,8 +2,15 @@
 import csv
 import ./blank_lines
 import ./logistic { Example }
+import ./scaling { Scale }
 
-pub data Dataset { label: Text, feature_names: List<Text>, examples: List<Example> }
+// If the examples have been scaled, `scales` has each feature's scale.
+pub data Dataset {
+  label: Text,
+  feature_names: List<Text>,
+  examples: List<Example>,
+  scales: List<Scale>? = none,
+}
 
 pub type Problem =
   | no_rows
@@ -112,6 +119,22 @@ pub fn read_labeled(text: Str, label_name: Str?) -> Dataset {
 
   if examples.is_empty() { fail Problem.no_rows }
   Dataset { label: names[label_column], feature_names, examples }
+}
+
+// Scales each feature by the mean and the deviation of its whole column.
+pub fn scaled(take table: Dataset) -> Dataset {
+  require table.scales is none
+
+  scales = List.filled_by(table.feature_names.size, at => {
+    scaling.measure(table.examples.map(example => example.features[at]))
+  })
+
+  var examples = take table.examples
+  for edit example in examples {
+    example.features = scaling.apply_each(scales, example.features)
+  }
+
+  Dataset { label: table.label, feature_names: table.feature_names, examples, scales }
 }
 
 // `line` is where the row begins in the text.

@@ -22,6 +22,7 @@ type Command =
 
 data Train {
   label: Text?,                   // the column of 0s and 1s, if it isn't the last
+  scale: Bool,                    // scale each feature by its column's mean and deviation
   workers: Count = 4,             // how many workers to run
   step: Step = 0.5,               // the base step size
   bound: Bound = 8,               // reject a gradient that's more than this many versions old
@@ -97,6 +98,11 @@ fn Sweep.study(self) -> Study {
   }
 }
 
+fn load(table: Path, label: Str?, is_scaled: Bool) -> Dataset {
+  read = dataset.read_labeled(io.read_text(table), label)
+  if is_scaled { dataset.scaled(read) } else { read }
+}
+
 fn check_workers(workers: Count, loaded: Dataset) {
   rows = loaded.examples.size
   if workers > rows {
@@ -144,7 +150,7 @@ spec fn has_warned() -> Bool {
 fn train(table: Path, options: Train) {
   // The model is made of the run's final weights, and the names in the table that it trained on.
   claim before Model.new(named, weights) {
-    (last dataset.read_labeled returned loaded and identical(loaded, named))
+    (last load returned loaded and identical(loaded, named))
       and last record(examples, _) returned recorded
       and identical(examples, named.examples)
       and recorded.ledger.passes.last() is some(pass)
@@ -187,7 +193,7 @@ fn train(table: Path, options: Train) {
     fail error.other("--out would overwrite the table")
   }
 
-  loaded = dataset.read_labeled(io.read_text(table), options.label)
+  loaded = load(table, options.label, options.scale)
   check_workers(options.workers, loaded)
 
   recorded = record(loaded.examples, options)

@@ -65,7 +65,7 @@ test "the worker that --slow names is the one that falls behind" with scenarios 
 }
 
 test "the defaults are those in the README" {
-  expect Train { label: none, slow: [], simulate: false, out: none }.plan()
+  expect Train { label: none, scale: false, slow: [], simulate: false, out: none }.plan()
     == Plan { workers: 4, step: 0.5, bound: 8, passes: 20, delay: 0s }
 }
 
@@ -659,5 +659,74 @@ test "each line of a sweep is what train and score give for that run alone" (
       expect cells[3..7] + [cells[8], cells[11]]
         == copied_by_hand("--step {cells[0]} {own} {shared_options}{slowed}")
     }
+  })
+}
+
+// The second table is the first in other units, so the weight is that of the scaled feature.
+test "a scaled run's model scores a second file in the table's own units" with scenarios {
+  (table, second) = each(("x,y\n-1,0\n1,1\n", "x\n4\n8\n"), ("x,y\n90,0\n110,1\n", "x\n140\n180\n"))
+  report = """
+    pass  accepted  rejected  version      loss
+       1         1         0        1  0.575939
+
+    staleness  accepted  rejected
+            0         1         0
+        total         1         0
+
+    worker  accepted  rejected
+         1         1         0
+
+    feature  weight
+    x        0.25
+    (bias)   0
+
+    """
+  clock = each("", " --simulate")
+  with_tool(() => {
+    write_file("t.csv", table)
+    write_file("s.csv", second)
+    expect run_command("train t.csv --scale --workers 1 --passes 1 --out m.json{clock}")
+      == CommandResult { stdout: report }
+    expect run_command("score m.json s.csv")
+      == CommandResult { stdout: "row,probability,prediction\n1,0.731059,1\n2,0.880797,1\n" }
+
+    refused = run_command("score m.json s.csv --scale")
+    expect refused.exit_code == 2 and refused.stdout == "" and refused.stderr.contains("--scale")
+  })
+}
+
+// The means are 40 and 3000, and the deviations are 10 and 2000. No shard has the same.
+test "a scaled run prints what a run on the table scaled by hand does" with scenarios {
+  own_units =
+    "a,y,rate,b\n20,0,0.1,2000\n45,1,0.1,7000\n45,0,0.1,2000\n45,1,0.1,2000\n45,1,0.1,2000\n"
+  by_hand = "a,y,rate,b\n-2,0,0,-0.5\n0.5,1,0,2\n0.5,0,0,-0.5\n0.5,1,0,-0.5\n0.5,1,0,-0.5\n"
+  options = "--label y --workers 3 --passes 4 --bound {each(0, 8)} --delay 127ms --slow 1=166ms --slow 3=4ms"
+  clock = each("", " --simulate")
+  with_tool(() => {
+    write_file("own.csv", own_units)
+    write_file("hand.csv", by_hand)
+    scaled = run_command("train own.csv --scale {options}{clock}")
+    expect scaled.exit_code == 0 and scaled == run_command("train hand.csv {options}{clock}")
+  })
+}
+
+test "a table of one row, or of labels alone, can be scaled" with scenarios {
+  (table, by_hand) = each(("x,y\n7,1\n", "x,y\n0,1\n"), ("y\n1\n0\n1\n", "y\n1\n0\n1\n"))
+  with_tool(() => {
+    write_file("own.csv", table)
+    write_file("hand.csv", by_hand)
+    scaled = run_command("train own.csv --workers 1 --scale --out own.json")
+    expect scaled.exit_code == 0
+    expect scaled == run_command("train hand.csv --workers 1 --out hand.json")
+    expect run_command("score own.json own.csv") == run_command("score hand.json hand.csv")
+  })
+}
+
+test "a scaled run that overflows all the same fails, and saves nothing" with scenarios {
+  with_tool(() => {
+    write_file("t.csv", "a,b,c,y\n1,1,1,0\n2,2,2,1\n")
+    expect run_command("train t.csv --scale --workers 1 --step 1.7e308 --out m.json")
+      == failure("the numbers overflowed in pass 1: use a smaller step, or scale the features down")
+    expect read_file("m.json") is none
   })
 }

@@ -22,16 +22,27 @@ pub fn Model.new(trained_on: Dataset, weights: [F64]) -> Model {
 
   claim identical(result.bias, weights[weights.size - 1]) and result.label == trained_on.label
 
-  var by_name = Map<Text, F64>()
-  for i, name in trained_on.feature_names {
-    invariant every later in i..trained_on.feature_names.size {
-      not by_name.has(trained_on.feature_names[later])
-    }
+  names = trained_on.feature_names
+  Model {
+    label: trained_on.label,
+    weights: by_name(names, weights[..names.size]),
+    bias: weights[names.size],
+    scales: trained_on.scales.map(scales => by_name(names, scales)),
+  }
+}
 
-    by_name[name] = weights[i]
+fn by_name<T: Copy>(names: [Text], values: [T]) -> Map<Text, T> {
+  require values.size == names.size
+  proved require dataset.are_distinct(names)
+
+  var named = Map<Text, T>()
+  for i, name in names {
+    invariant every later in i..names.size { not named.has(names[later]) }
+
+    named[name] = values[i]
   }
 
-  Model { label: trained_on.label, weights: by_name, bias: weights[weights.size - 1] }
+  named
 }
 
 pub fn Model.encode(self) -> Text { json.pretty(json.encode(self)) + "\n" }
