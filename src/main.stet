@@ -37,6 +37,7 @@ data Train {
 
 data Sweep {
   label: Text?,  // the column of 0s and 1s, if it isn't the last
+  scale: Bool,  // scale each feature by its column's mean and deviation
   step: Steps = Steps { items: [0.5] },  // the base step sizes to try, as in 0.1,0.5
   workers: Counts = Counts { items: [4] },  // the counts of workers to try
   bound: Bounds = Bounds { items: [8] },  // the bounds on staleness to try
@@ -232,7 +233,7 @@ fn run_sweep(table: Path, options: Sweep) {
   claim never uses files except [files.read]
 
   study = options.study()
-  loaded = dataset.read_labeled(io.read_text(table), options.label)
+  loaded = load(table, options.label, options.scale)
   for workers in study.worker_counts { check_workers(workers, loaded) }
   test_text = options.test_file.map(file => io.read_text(file.path()))
   if test_text is some(text) {

@@ -631,9 +631,10 @@ test "each line of a sweep is what train and score give for that run alone" (
   delay: Few,
   extra: Few,
   slow_worker: Workers,
+  is_scaled: Bool,
 ) with scenarios {
   slow = min(slow_worker, max(counts[0], counts[1]))
-  shared_options = "--passes 3 --delay {delay}ms"
+  shared_options = "--passes 3 --delay {delay}ms" + if is_scaled { " --scale" } else { "" }
   with_tool(() => {
     write_file("t.csv", seven_rows)
     write_file("held.csv", "y,b,a\n1,-1,1\n,3,3\n0,0.5,2\n")
@@ -728,5 +729,78 @@ test "a scaled run that overflows all the same fails, and saves nothing" with sc
     expect run_command("train t.csv --scale --workers 1 --step 1.7e308 --out m.json")
       == failure("the numbers overflowed in pass 1: use a smaller step, or scale the features down")
     expect read_file("m.json") is none
+  })
+}
+
+const ages = "age,income,y\n23,31000,0\n35,52000,0\n47,88000,1\n52,46000,1\n29,73000,1\n61,39000,0\n40,95000,1\n"
+
+test "a scaled sweep is the same in any units" with scenarios {
+  table = each(
+    ages,
+    "y,age,income\n0,1923,31.0\n0,1935,52.0\n1,1947,88.0\n1,1952,46.0\n1,1929,73.0\n0,1961,39.0\n1,1940,95.0\n",
+    "huge,tiny,y\n23e199,31000e-204,0\n35e199,52000e-204,0\n47e199,88000e-204,1\n52e199,46000e-204,1\n29e199,73000e-204,1\n61e199,39000e-204,0\n40e199,95000e-204,1\n",
+  )
+  label = if table.starts_with("y,") { " --label y" } else { "" }
+  options = "--workers 1,3 --bound 1,8 --passes 6 --delay 10ms --slow 2=15ms --target 0.5"
+  lines = """
+    0.5,1,sync,6,0,0.000000,0,0.060000,0.454997,5,0.050000,
+    0.5,1,1,6,0,0.000000,0,0.060000,0.454997,5,0.050000,
+    0.5,1,8,6,0,0.000000,0,0.060000,0.454997,5,0.050000,
+    0.5,3,sync,6,0,0.000000,0,0.150000,0.454997,5,0.125000,
+    0.5,3,1,15,3,0.933333,2,0.080000,0.468433,5,0.070000,
+    0.5,3,8,18,0,1.833333,0,0.080000,0.461660,5,0.070000,
+
+    """
+  with_tool(() => {
+    write_file("t.csv", table)
+    expect run_command("sweep t.csv --scale {options}{label}")
+      == CommandResult { stdout: header + lines }
+  })
+}
+
+test "a test file is in the table's own units, and a constant column has no effect" with scenarios {
+  (table, held) = each(
+    (ages, "age,income,y\n70,120000,1\n66,20000,1\n18,500000,\n"),
+    (
+      "age,rate,income,y\n23,0.1,31000,0\n35,0.1,52000,0\n47,0.1,88000,1\n52,0.1,46000,1\n29,0.1,73000,1\n61,0.1,39000,0\n40,0.1,95000,1\n",
+      "age,rate,income,y\n70,9,120000,1\n66,-400,20000,1\n",
+    ),
+  )
+  lines = """
+    0.5,2,sync,4,0,0.000000,0,0.000000,0.501218,,,0.657044
+    0.5,2,8,8,0,0.875000,0,0.000000,0.492876,,,0.672912
+    2,2,sync,4,0,0.000000,0,0.000000,0.349161,,,1.050040
+    2,2,8,8,0,0.875000,0,0.000000,0.339627,,,1.150563
+
+    """
+  with_tool(() => {
+    write_file("t.csv", table)
+    write_file("s.csv", held)
+    expect run_command("sweep t.csv --scale --step 0.5,2 --workers 2 --passes 4 --test s.csv")
+      == CommandResult { stdout: header + lines }
+  })
+}
+
+test "a test row that overflows as it's scaled fails each run, like any overflow" with scenarios {
+  stderr = """
+    stale: step 0.5, workers 1, bound sync: the numbers overflowed on line 2 of the test file
+    stale: step 0.5, workers 1, bound 8: the numbers overflowed on line 2 of the test file
+    stale: 2 of 2 runs overflowed
+
+    """
+  command = "sweep t.csv --scale --workers 1 --test held.csv"
+  with_tool(() => {
+    write_file("t.csv", "x,y\n1e-200,0\n3e-200,1\n")
+    write_file("held.csv", "x,y\n1e200,1\n")
+    expect run_command(command) == CommandResult {
+      exit_code: 1,
+      stdout: header + "0.5,1,sync,,,,,,,,,\n0.5,1,8,,,,,,,,,\n",
+      stderr,
+    }
+
+    // It doesn't hide a later fault from the check that comes before the runs.
+    write_file("held.csv", "x,y\n1e200,1\nten,1\n")
+    expect run_command(command)
+      == failure("in the test file: line 3: column x needs a finite number")
   })
 }

@@ -106,11 +106,9 @@ fn baseline(plan: Plan) -> Plan {
   Plan { ..plan, workers: 1, extra_delays: Map.of_pairs([(0, longest)]) }
 }
 
-// Fails if `score` would refuse the test file whatever the weights. Zero weights can't overflow.
+// Fails if `score` couldn't read the test file. An overflow is left for each run to report.
 pub fn check_test_file(table: Dataset, test_text: Str) {
-  proved require dataset.are_distinct(table.feature_names)
-
-  _ = scoring.score(Model(table, List.filled(table.feature_names.size + 1, 0.0)), test_text)
+  dataset.each_row(test_text, table.feature_names, table.label, (_, _) => {})
 }
 
 // Makes the setting's run, and returns its line.
