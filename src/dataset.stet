@@ -131,7 +131,7 @@ pub fn scaled(take table: Dataset) -> Dataset {
 
   var examples = take table.examples
   for edit example in examples {
-    example.features = scaling.apply_each(scales, example.features)
+    for at, scale in scales { example.features[at] = scale.apply(example.features[at]) }
   }
 
   Dataset { label: table.label, feature_names: table.feature_names, examples, scales }
@@ -141,8 +141,17 @@ pub fn scaled(take table: Dataset) -> Dataset {
 pub data Row { line: Int, features: List<F64>, label: Bool? }
 
 // Passes `visit` each row and its number, from 1. It has its features in the order of
-// `feature_names`, and its label if that's known. Other columns may hold anything.
-pub fn each_row<E>(text: Str, feature_names: [Text], label_name: Str, visit: fn(Int, Row) fails E) {
+// `feature_names`, scaled if there are `scales`, and its label if that's known. Other columns may
+// hold anything, and so may one whose scale is constant.
+pub fn each_row<E>(
+  text: Str,
+  feature_names: [Text],
+  scales: [Scale]?,
+  label_name: Str,
+  visit: fn(Int, Row) fails E,
+) {
+  require scales is not some(known) or known.size == feature_names.size
+
   emptied = blank_lines.emptied(text)
   var reader = open(emptied else text)
   var columns = Map<Text, Int>()
@@ -166,7 +175,11 @@ pub fn each_row<E>(text: Str, feature_names: [Text], label_name: Str, visit: fn(
     invariant is_after_row(reader, cells_in(text), rows_read)
 
     rows_read += 1
-    features = features_at(reader, feature_columns)
+    features = match scales {
+      some(known) => scaled_features_at(reader, feature_columns, known)
+      none => features_at(reader, feature_columns)
+    }
+
     prove has_features(text, rows_read, feature_names, features)
     label = if label_column is some(column) { known_label_at(reader, column) } else { none }
     visit(rows_read, Row { line: reader.line, features, label })
@@ -212,6 +225,14 @@ fn features_at(reader: csv.Reader, columns: [Int]) -> List<F64> {
   }
 
   columns.map(column => number_at(reader, column))
+}
+
+fn scaled_features_at(reader: csv.Reader, columns: [Int], scales: [Scale]) -> List<F64> {
+  require scales.size == columns.size
+
+  List.filled_by(columns.size, at => {
+    if scales[at] is :constant { 0.0 } else { scales[at].apply(number_at(reader, columns[at])) }
+  })
 }
 
 fn number_at(reader: csv.Reader, column: Int) -> F64 {

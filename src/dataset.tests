@@ -81,7 +81,7 @@ test "blank lines never change a wider table's rows, but count as lines" (
   }
 
   var visited = List<Row>()
-  each_row(text, [name], "y", (number, row) => {
+  each_row(text, [name], none, "y", (number, row) => {
     visited.push(row)
     expect number == visited.size
   })

@@ -804,3 +804,24 @@ test "a test row that overflows as it's scaled fails each run, like any overflow
       == failure("in the test file: line 3: column x needs a finite number")
   })
 }
+
+test "a constant column has to be in a second file, but may hold anything" with scenarios {
+  cell = each("0", "-1.7e308", "1e999", "n/a", "")
+  swept = "sweep t.csv --scale --workers 2 --test"
+  with_tool(() => {
+    write_file("t.csv", "rate,x,y\n1e-200,1,0\n1e-200,2,1\n1e-200,4,1\n")
+    write_file("same.csv", "rate,x,y\n1e-200,3,1\n")
+    write_file("other.csv", "rate,x,y\n{cell},3,1\n")
+    expect run_command("train t.csv --scale --workers 2 --out m.json").exit_code == 0
+
+    scored = run_command("score m.json other.csv")
+    expect scored.exit_code == 0 and scored == run_command("score m.json same.csv")
+    expect run_command("{swept} other.csv") == run_command("{swept} same.csv")
+
+    write_file("without.csv", "x,y\n3,1\n")
+    write_file("damaged.csv", "rate,x,y\n{cell},ten,1\n")
+    expect run_command("score m.json without.csv") == failure("there's no column named rate")
+    expect run_command("score m.json damaged.csv")
+      == failure("line 2: column x needs a finite number")
+  })
+}

@@ -36,10 +36,3 @@ pub fn Scale.apply(self, number: F64) -> F64 {
   :varying(spread) = self else return 0.0
   (number / spread.unit - spread.mean - spread.mean_remainder) / spread.deviation
 }
-
-// Scales a row, which has a number for each scale.
-pub fn apply_each(scales: [Scale], row: [F64]) -> List<F64> {
-  require scales.size == row.size
-
-  List.filled_by(row.size, at => scales[at].apply(row[at]))
-}

@@ -4,7 +4,6 @@ import system
 import ./dataset
 import ./logistic
 import ./model { Model }
-import ./scaling
 
 pub data Score { margin: F64, label: Bool? }
 pub data TooLarge { line: Int }
@@ -33,14 +32,10 @@ pub fn score(model: Model, text: Str) -> List<Score> {
   weights = model.weights.values() + [model.bias]
   scales = model.scales.map(by_name => model.weights.keys().map(name => by_name[name]))
   var scores = List<Score>()
-  dataset.each_row(text, model.weights.keys(), model.label, (number, row) => {
+  dataset.each_row(text, model.weights.keys(), scales, model.label, (number, row) => {
     invariant scores.size + 1 == number
 
-    margin = match scales {
-      some(in_order) => logistic.margin(weights, scaling.apply_each(in_order, row.features))
-      none => logistic.margin(weights, row.features)
-    }
-
+    margin = logistic.margin(weights, row.features)
     if not margin.is_finite() { fail TooLarge { line: row.line } }
     prove identical(weights[..row.features.size], model.weights.values())
     scores.push(Score { margin, label: row.label })

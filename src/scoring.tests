@@ -1,4 +1,5 @@
 import ./helpers { Blank }
+import ./scaling
 
 fn sample_model() -> Model {
   Model { label: "y", weights: Map.of_pairs([("a", 2.0), ("b", -0.5)]), bias: 1.0 }

@@ -108,7 +108,7 @@ fn baseline(plan: Plan) -> Plan {
 
 // Fails if `score` couldn't read the test file. An overflow is left for each run to report.
 pub fn check_test_file(table: Dataset, test_text: Str) {
-  dataset.each_row(test_text, table.feature_names, table.label, (_, _) => {})
+  dataset.each_row(test_text, table.feature_names, table.scales, table.label, (_, _) => {})
 }
 
 // Makes the setting's run, and returns its line.
