@@ -825,3 +825,73 @@ test "a constant column has to be in a second file, but may hold anything" with 
       == failure("line 2: column x needs a finite number")
   })
 }
+
+// Each way to write a whole number keeps a column's shape. A float holds the long sums exactly.
+table Units | factor: F64 | offset: F64 {
+  plain     | 1.0         | 0.0
+  years     | 1.0         | 1900.0
+  tenths    | 0.1         | -7.3
+  far       | 1.0         | 9e15
+  huge      | 1e200       | 5e202
+  tiny      | 1e-200      | 0.0
+  largest   | 1.4e306     | 0.0
+  smallest  | 5e-324      | 0.0
+}
+
+type Sample = List<(i8, i8, Bool)> where it.size > 0
+
+fn table_in(units: [Units; 2], rows: Sample) -> Text {
+  var text = "a,b,y\n"
+  for (a, b, label) in rows {
+    for at, value in [a, b] {
+      text.add("{F64(value) * units[at].factor + units[at].offset},")
+    }
+
+    text.add("{Int(label)}\n")
+  }
+
+  text
+}
+
+fn losses_in(report: Str) -> List<F64> {
+  report.cut_text("\n\n").0.lines()[1..].map(line => last_number(line))
+}
+
+fn last_number(line: Str) -> F64 {
+  line.trim().cut_last(' ').1?.to_float() else panic("{line} doesn't end with a number")
+}
+
+// Two losses that differ only by rounding can still be printed with different last digits.
+const last_digit = 1.5e-6
+
+test "a column's units don't change the losses of a scaled, simulated run" (
+  rows: Sample,
+  units: [Units; 2],
+  workers: Workers,
+  bound: Few,
+) with scenarios {
+  options = "--scale --simulate --passes 4 --workers {min(workers, rows.size)} --bound {bound}"
+  with_tool(() => {
+    write_file("plain.csv", table_in([:plain, :plain], rows))
+    write_file("other.csv", table_in(units, rows))
+    expected = losses_in(run_command("train plain.csv {options}").stdout)
+    found = losses_in(run_command("train other.csv {options}").stdout)
+    expect found.size == 4
+    for pass, loss in found { expect loss.is_near(expected[pass], last_digit) }
+  })
+}
+
+test "scoring the table with a scaled run's model gives the loss of its last pass" (
+  rows: Sample,
+  units: [Units; 2],
+  workers: Workers,
+  is_simulated: Bool,
+) with scenarios {
+  options = "--scale --passes 4 --workers {min(workers, rows.size)} --out m.json"
+  clock = if is_simulated { " --simulate" } else { "" }
+  with_tool(() => {
+    write_file("t.csv", table_in(units, rows))
+    losses = losses_in(run_command("train t.csv {options}{clock}").stdout)
+    expect last_number(run_command("score m.json t.csv").stderr).is_near(losses[3], last_digit)
+  })
+}
