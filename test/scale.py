@@ -59,7 +59,7 @@ for line, other in zip(found, expected):
         assert abs(float(line.pop(loss)) - float(other.pop(loss))) < 1.5e-6, (line, loss)
     assert line == other
 
-# This run is on real threads, so its loss varies. The labels' noise allows about 0.41 at best, and a
+# This run is on real threads, so its loss varies. The labels' noise allows about 0.4 at best, and a
 # run that learned nothing would have 0.69.
 report = run("train table.csv --scale --workers 8 --out model.json").stdout
 last_loss = float(report.split("\n\n")[0].split()[-1])
