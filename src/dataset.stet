@@ -52,6 +52,22 @@ pub spec fn has_number(text: Str, row: Int, name: Str, number: F64) -> Bool {
   }
 }
 
+// The same, once the number has been scaled. A constant column's cell may hold anything.
+pub spec fn has_scaled_number(text: Str, row: Int, name: Str, scale: Scale, feature: F64) -> Bool {
+  if scale is :constant { return identical(feature, 0.0) }
+
+  cells = cells_in(text)
+  0 < row < cells.size and any column in 0..min(cells[0].size, cells[row].size) {
+    cells[0][column].trim() == name and scales_to(cells[row][column].trim(), scale, feature)
+  }
+}
+
+spec fn scales_to(cell: [u8], scale: Scale, feature: F64) -> Bool {
+  cell.size <= Size.max_items()
+    and cell.to_float() is some(found)
+    and identical(scale.apply(found), feature)
+}
+
 spec fn is_number(cell: [u8], number: F64) -> Bool {
   cell.size <= Size.max_items() and cell.to_float() is some(found) and identical(found, number)
 }
@@ -59,6 +75,18 @@ spec fn is_number(cell: [u8], number: F64) -> Bool {
 pub spec fn has_features(text: Str, row: Int, names: [Text], features: [F64]) -> Bool {
   features.size == names.size
     and every at, name in names { has_number(text, row, name, features[at]) }
+}
+
+spec fn has_scaled_features(
+  text: Str,
+  row: Int,
+  names: [Text],
+  scales: [Scale],
+  features: [F64],
+) -> Bool {
+  features.size == names.size
+    and scales.size == names.size
+    and every at, name in names { has_scaled_number(text, row, name, scales[at], features[at]) }
 }
 
 pub spec fn are_distinct(names: [Text]) -> Bool {
@@ -75,6 +103,8 @@ pub fn read_labeled(text: Str, label_name: Str?) -> Dataset {
       has_features(text, at + 1, result.feature_names, example.features)
     }
   }
+
+  claim if succeeds { result.scales is none }
 
   // Each column but the label's is one feature.
   claim if succeeds {
@@ -125,16 +155,53 @@ pub fn read_labeled(text: Str, label_name: Str?) -> Dataset {
 pub fn scaled(take table: Dataset) -> Dataset {
   require table.scales is none
 
-  scales = List.filled_by(table.feature_names.size, at => {
-    scaling.measure(table.examples.map(example => example.features[at]))
-  })
+  // Each scale is measured on its own column, in every row.
+  claim result.scales is some(scales)
+    and scales.size == (old table).feature_names.size
+    and every at, scale in scales {
+      if measure_column((old table).examples, at) returns measured { identical(scale, measured) }
+    }
 
-  var examples = take table.examples
-  for edit example in examples {
-    for at, scale in scales { example.features[at] = scale.apply(example.features[at]) }
+  // The names and the rows stay as they were, but for each number, which gets its column's scale.
+  claim result.label == (old table).label
+    and identical(result.feature_names, (old table).feature_names)
+  claim result.examples.size == (old table).examples.size
+  claim result.scales is some(scales) and every row, example in result.examples {
+    is_scaled_from(example, (old table).examples[row], scales)
   }
 
+  scales = List.filled_by(table.feature_names.size, at => measure_column(table.examples, at))
+  var examples = take table.examples
+  for edit example in examples { scale_example(edit example, scales) }
   Dataset { label: table.label, feature_names: table.feature_names, examples, scales }
+}
+
+fn measure_column(examples: [Example], at: Int) -> Scale {
+  claim last scaling.measure(column) returned measured
+    and identical(result, measured)
+    and column.size == examples.size
+    and every row, example in examples {
+      example.features.get(at) is some(number) and identical(column[row], number)
+    }
+
+  scaling.measure(examples.map(example => example.features[at]))
+}
+
+spec fn is_scaled_from(example: Example, original: Example, scales: [Scale]) -> Bool {
+  example.is_positive == original.is_positive
+    and example.features.size == scales.size
+    and original.features.size == scales.size
+    and every at, scale in scales {
+      identical(example.features[at], scale.apply(original.features[at]))
+    }
+}
+
+fn scale_example(edit example: Example, scales: [Scale]) {
+  require example.features.size == scales.size
+
+  claim is_scaled_from(example, old example, scales)
+
+  for at, scale in scales { example.features[at] = scale.apply(example.features[at]) }
 }
 
 // `line` is where the row begins in the text.
@@ -180,7 +247,11 @@ pub fn each_row<E>(
       none => features_at(reader, feature_columns)
     }
 
-    prove has_features(text, rows_read, feature_names, features)
+    prove match scales {
+      some(known) => has_scaled_features(text, rows_read, feature_names, known, features)
+      none => has_features(text, rows_read, feature_names, features)
+    }
+
     label = if label_column is some(column) { known_label_at(reader, column) } else { none }
     visit(rows_read, Row { line: reader.line, features, label })
   }
@@ -229,6 +300,17 @@ fn features_at(reader: csv.Reader, columns: [Int]) -> List<F64> {
 
 fn scaled_features_at(reader: csv.Reader, columns: [Int], scales: [Scale]) -> List<F64> {
   require scales.size == columns.size
+
+  claim if succeeds {
+    result.size == columns.size and every at, column in columns {
+      if scales[at] is :constant {
+        identical(result[at], 0.0)
+      } else {
+        0 <= column < reader.row.size
+          and scales_to(reader.row[column].bytes.trim(), scales[at], result[at])
+      }
+    }
+  }
 
   List.filled_by(columns.size, at => {
     if scales[at] is :constant { 0.0 } else { scales[at].apply(number_at(reader, columns[at])) }

@@ -100,6 +100,18 @@ fn Sweep.study(self) -> Study {
 }
 
 fn load(table: Path, label: Str?, is_scaled: Bool) -> Dataset {
+  // It's the table that was read, and it's scaled exactly when that was asked for.
+  claim if succeeds {
+    last dataset.read_labeled returned read
+      and if is_scaled {
+        last dataset.scaled(given) returned made
+          and identical(given, read)
+          and identical(result, made)
+      } else {
+        identical(result, read)
+      }
+  }
+
   read = dataset.read_labeled(io.read_text(table), label)
   if is_scaled { dataset.scaled(read) } else { read }
 }
@@ -157,6 +169,8 @@ fn train(table: Path, options: Train) {
       and recorded.ledger.passes.last() is some(pass)
       and identical(weights, pass.parameters.weights)
   }
+
+  claim before load(_, _, is_scaled) { is_scaled == options.scale }
 
   // The report is of that run and that model.
   claim before report.render(run, shown) {
@@ -226,6 +240,10 @@ fn run_sweep(table: Path, options: Sweep) {
       and (every workers in options.workers.items { check_workers(workers, _) returned _ })
       and (options.test_file is none or sweep.check_test_file returned _)
   }
+
+  // Every run is on that one table, which is scaled exactly when that was asked for.
+  claim before load(_, _, is_scaled) { is_scaled == options.scale }
+  claim before Study.line(_, _, used, _) { last load returned loaded and identical(used, loaded) }
 
   // A sweep that succeeds had no run that overflowed.
   claim if succeeds { Study.line never failed }

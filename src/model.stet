@@ -22,6 +22,14 @@ pub fn Model.new(trained_on: Dataset, weights: [F64]) -> Model {
 
   claim identical(result.bias, weights[weights.size - 1]) and result.label == trained_on.label
 
+  // It has the table's scales if it was scaled, each under its feature's name, and otherwise none.
+  claim match trained_on.scales {
+    some(scales) => result.scales is some(kept) and every at, name in trained_on.feature_names {
+      kept.get(name) is some(scale) and identical(scale, scales[at])
+    }
+    none => result.scales is none
+  }
+
   names = trained_on.feature_names
   Model {
     label: trained_on.label,

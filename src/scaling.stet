@@ -15,6 +15,8 @@ const max_exponent = 1023  // A float has no larger power of two.
 
 // The numbers have to be finite. The variance divides by how many there are.
 pub fn measure(column: [F64]) -> Scale {
+  claim (result is :constant) == every number in column { number == column[0] }
+
   if column.all(number => number == column[0]) { return :constant }
 
   var largest = 0.0
@@ -33,6 +35,8 @@ fn mean_of(column: [F64], term: fn(F64) -> F64) -> F64 {
 
 // It's infinite for a number that's more deviations from the mean than a float can hold.
 pub fn Scale.apply(self, number: F64) -> F64 {
+  claim if self is :constant { identical(result, 0.0) }
+
   :varying(spread) = self else return 0.0
   (number / spread.unit - spread.mean - spread.mean_remainder) / spread.deviation
 }

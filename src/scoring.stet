@@ -17,8 +17,20 @@ fn Score.prediction(self) -> Bool { @margin >= 0.0 }
 // The margin is the bias, plus each weight times this row's number in the column of the same name.
 spec fn is_margin_of(model: Model, text: Str, row: Int, margin: F64) -> Bool {
   any features: List<F64> {
-    dataset.has_features(text, row, model.weights.keys(), features)
+    are_features_of(model, text, row, features)
       and identical(margin, math.dot(model.weights.values(), features) + model.bias)
+  }
+}
+
+// If the model has scales, each number is first scaled by the one under its column's name.
+spec fn are_features_of(model: Model, text: Str, row: Int, features: [F64]) -> Bool {
+  names = model.weights.keys()
+  match model.scales {
+    some(scales) => features.size == names.size and every at, name in names {
+      scales.get(name) is some(scale)
+        and dataset.has_scaled_number(text, row, name, scale, features[at])
+    }
+    none => dataset.has_features(text, row, names, features)
   }
 }
 
