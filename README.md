@@ -12,14 +12,15 @@ each with a step of `step / (1 + staleness)`, or rejects it if it's staler than 
     tmp/stale score tmp/model.json samples/test.csv
 
 `train` reads a CSV table whose first row names its columns. One column has the labels, 0 or 1, and
-the others are numeric features. They're used as they are, so give them similar scales, near 1. When
-the run ends, it prints the loss after each pass, the accepted and rejected gradients by staleness
-and by worker, and the final weights. The timing is real, so two runs can differ, unless you pass
-`--simulate`.
+the others are numeric features. They're used as they are, so give them similar scales, near 1, or pass
+`--scale`. When the run ends, it prints the loss after each pass, the accepted and rejected gradients
+by staleness and by worker, and the final weights. The timing is real, so two runs can differ, unless
+you pass `--simulate`.
 
 | Option | Default | Meaning |
 |-|-|-|
 | `--label COLUMN` | the last | the column of labels |
+| `--scale` | | learn from each feature less its column's mean, divided by its standard deviation |
 | `--workers N` | 4 | how many workers to run, at most one for each row |
 | `--step N` | 0.5 | the base step size |
 | `--bound N` | 8 | the greatest staleness that's accepted |
@@ -39,6 +40,14 @@ reads version 0 at time 0, and a gradient arrives one *round* after its worker's
 that worker's `--slow`. Nothing else takes time. Gradients that are due together arrive in the order of
 their reads, and the first reads go by worker number. A worker reads again as soon as its gradient is
 judged, before the next arrives.
+
+With `--scale`, the table can be in its own units, however large or small. The means and the deviations
+are those of the whole training table, and the variance divides by the number of rows. The report is
+what you'd get by scaling the table by hand, so each weight is per standard deviation of its column,
+and the bias is the log odds of a row at the means. The model keeps the scales, so `score` and `--test`
+take a second file in the training table's units. A column with the same number in every row counts
+as 0, and has no effect on any score. Don't give a scaled model to a build from before `--scale`,
+which would ignore its scales.
 
 If any worker ends the run with no accepted gradient, `train` says so on standard error, and counts
 the rows in those workers' shards. The report, the model and the exit code are as usual.
@@ -62,8 +71,8 @@ The exit code is 2 for a mistake in the command line, and 1 if the work can't be
 ## Running a study
 
 `sweep` makes a simulated run for every combination of `--step`, `--workers` and `--bound`, each of
-which takes a list. It also takes `--label`, `--passes`, `--delay` and `--slow`. All have `train`'s
-defaults. A run ignores `--slow` for a worker that it doesn't have.
+which takes a list. It also takes `--label`, `--scale`, `--passes`, `--delay` and `--slow`. All have
+`train`'s defaults. A run ignores `--slow` for a worker that it doesn't have.
 
     tmp/stale sweep samples/train.csv --workers 4,16 --bound 2,8,32 --delay 10ms --slow 1=40ms --target 0.38 --test samples/test.csv
 
@@ -174,8 +183,20 @@ Putting those four counts into words is only tested.
   digit. It's saved only after a check has found that `--out` isn't the table. If the save fails,
   so does the run, with the save's error.
 - Every row of a scored table gets one score. Its log odds are the bias, plus each weight times the
-  number under that weight's name, in whatever order the columns come.
+  number under that weight's name, in whatever order the columns come. If the model has scales, that
+  number is first scaled by the one under the same name.
 - A summary is made exactly when some row was read as having a label.
+
+**Scaling:**
+- `train` and `sweep` scale the table exactly when `--scale` is given.
+- Each feature's scale is measured on its own column, in every row, and is applied to each number in
+  that column. The labels and the order of the rows don't change.
+- The model has those scales, each under its feature's name. Without `--scale` it has none.
+- A column is constant exactly when all its numbers are equal. It then counts as 0, in training and in
+  a second file, whatever its cell holds there.
+
+The arithmetic is only tested: that a scale has its column's mean and deviation, at any size, and that
+applying it subtracts the one and divides by the other.
 
 The claims about tables cover those that are accepted. They count as rows what the CSV library finds
 once the blank lines are emptied, and it's proved that nothing else in the text is changed. That
@@ -193,6 +214,10 @@ Besides what's named above:
 - The simulated run as a whole, against a plain model, and each line of a sweep against what
   `train --simulate` and `score` print. A script runs the same large simulated commands side by side,
   and compares their output.
+- That multiplying a column by a positive number, or adding a number to it, doesn't change a scaled,
+  simulated run's losses, and that scoring the training table gives a scaled run's last loss. Both are
+  tried on generated tables, in units from 5e-324 to 1e306. A script compares a large sweep with one
+  on the table scaled by hand.
 - The loss and its gradient, how well the shuffle mixes, how long the waits really last, the options,
   reading labels, the accuracy and loss that `score` prints, that those leave out the rows with
   blank labels, and that a failed save leaves the old model or the new one.
