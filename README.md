@@ -111,7 +111,10 @@ other runs go on, and the sweep exits with 1.
 
 ## What's proved
 
-**The keeper,** for any gradients in any order:
+The proofs begin once a run has its settings. On both clocks, it's only tested that those are the
+`--workers`, `--step`, `--bound`, `--passes`, `--delay` and `--slow` that you gave.
+
+**The keeper,** on both clocks, for any gradients in any order:
 - It starts at version 0, with zero weights. The version rises by exactly one for each gradient
   applied, and never otherwise.
 - A gradient is applied exactly when it's within the bound, and its version is newer than any that
@@ -120,18 +123,15 @@ other runs go on, and the sweep exits with 1.
 - No worker's gradient for a given version is applied twice.
 - Its count of the gradients received rises by one for each.
 
-A simulated run has the same keeper. That it's set up with your `--step` and `--bound` is only tested.
-
 **The workers,** in a real run:
-- Every row of the table becomes one example, and is in exactly one shard. No shard is empty, and
-  their sizes differ by at most one.
+- Every row of the table is in exactly one shard. No shard is empty, and their sizes differ by at
+  most one.
 - In a run that finishes, each worker ran once, on its own shard.
 - A worker sends each gradient that it computes once, tagged with its own number and with the
   version of the weights that it was computed from. It goes on until it's told to stop.
 - Between computing a gradient and sending it, a worker waits once, for the delay that it was given.
-  That this is your `--delay` plus its `--slow` is only tested.
-- By the rule for stopping, a worker is done once one gradient from each of the others would
-  complete the last pass.
+- The rule for stopping says to stop a worker when the gradients that the others still owe, one
+  each, would complete the last pass.
 
 These stop at the mailbox. It's only tested that each gradient gets from there to the keeper, that
 the reply has the current parameters, and that a run ends, after workers × passes gradients.
@@ -156,8 +156,9 @@ Which workers send the last gradients, and the time that's noted for each pass, 
 - No output is printed until the table, each count of workers and the test file have been through
   their checks. It writes no file, and it fails if any run overflowed.
 
-What those checks refuse is only tested. So are the order of the lines, putting the figures into
-their cells, the mean staleness, the unused rows, the test loss and the exit codes.
+What those checks refuse is only tested. So are that every combination gets a line, the order of the
+lines, putting the figures into their cells, the mean staleness, the unused rows, the test loss and
+the exit codes.
 
 **The report:**
 - Every gradient that the keeper was given is counted once, with its worker and the keeper's verdict.
@@ -179,9 +180,9 @@ Putting those four counts into words is only tested.
 **Saving and scoring:**
 - In training, each feature is read from the column that it's named for. The model has the weights
   from the end of the last pass, each under its feature's name.
-- The model that's saved is the one that the report is made from, and it reads back with every
-  digit. It's saved only after a check has found that `--out` isn't the table. If the save fails,
-  so does the run, with the save's error.
+- If a model is saved, it's the one that the report is made from, and it reads back with every
+  digit. It's saved only after a check has found that its file isn't the table. If the save fails,
+  so does the run, with the save's error. That `--out` does save it, where you asked, is only tested.
 - Every row of a scored table gets one score. Its log odds are the bias, plus each weight times the
   number under that weight's name, in whatever order the columns come. If the model has scales, that
   number is first scaled by the one under the same name.
@@ -192,18 +193,17 @@ Putting those four counts into words is only tested.
 - Each feature's scale is measured on its own column, in every row, and is applied to each number in
   that column. The labels and the order of the rows don't change.
 - The model has those scales, each under its feature's name. Without `--scale` it has none.
-- A column is constant exactly when all its numbers are equal. It then counts as 0, in training and in
-  a second file, whatever its cell holds there.
+- A column is constant exactly when all its numbers are equal once they're read, to about 16 digits.
+  It then counts as 0, in training and in every row that's scored.
 
 The arithmetic is only tested: that a scale has its column's mean and deviation, at any size, and that
-applying it subtracts the one and divides by the other.
+applying it subtracts the one and divides by the other. So are that `--test` uses the training table's
+scales, and that a second file isn't refused for what it has in a constant column.
 
-The claims about tables cover those that are accepted. They count as rows what the CSV library finds
-once the blank lines are emptied, and it's proved that nothing else in the text is changed. That
-adding blank lines leaves the rows as they were is only tested. So are which tables are refused
-(including those with a gap in their one column), the line numbers in messages, opening the files,
-printing the summary, and printing log odds as a probability and a prediction. The proofs rely on
-what Stet's libraries claim, and are about calls that return.
+**Where all of these stop.** The proofs rely on what Stet's libraries claim, and are about calls that
+return. Those about tables cover only the ones that are accepted. A table's rows are what the CSV
+library finds once the spaces and tabs are taken out of its blank lines, and it's proved that nothing
+else in the text is changed.
 
 ## What's only tested
 
@@ -218,6 +218,9 @@ Besides what's named above:
   simulated run's losses, and that scoring the training table gives a scaled run's last loss. Both are
   tried on generated tables, in units from 5e-324 to 1e306. A script compares a large sweep with one
   on the table scaled by hand.
+- Which tables are refused, including those with a gap in their one column, and the line numbers in
+  messages. That adding blank lines leaves a table's rows as they were.
+- Opening the files, printing the summary, and printing log odds as a probability and a prediction.
 - The loss and its gradient, how well the shuffle mixes, how long the waits really last, the options,
   reading labels, the accuracy and loss that `score` prints, that those leave out the rows with
   blank labels, and that a failed save leaves the old model or the new one.
