@@ -895,3 +895,39 @@ test "scoring the table with a scaled run's model gives the loss of its last pas
     expect last_number(run_command("score m.json t.csv").stderr).is_near(losses[3], last_digit)
   })
 }
+
+fn ignored(name: Str) -> Text {
+  "stale: warning: column {name} is constant, so it's ignored\n"
+}
+
+fn shaky(name: Str) -> Text {
+  "stale: warning: column {name} barely varies, so rounding may decide the scores\n"
+}
+
+test "a scaled run warns of a column that's constant but for its last digit" with scenarios {
+  table = "age,rate,income,y\n23,0.1,31000,0\n35,0.1,52000,0\n47,0.10000000000000002,88000,1\n52,0.1,46000,1\n29,0.1,73000,1\n61,0.1,39000,0\n40,0.1,95000,1\n"
+  lines = """
+    0.5,1,sync,5,0,0.000000,0,0.000000,0.464165,,,
+    0.5,1,8,5,0,0.000000,0,0.000000,0.464165,,,
+
+    """
+  with_tool(() => {
+    write_file("t.csv", table)
+    expect run_command("sweep t.csv --scale --workers 1 --passes 5")
+      == CommandResult { stdout: header + lines, stderr: shaky("rate") }
+  })
+}
+
+test "a scaled run warns of a column that's constant once it's read" with scenarios {
+  table = "x,edge,y\n1700000000000000001,4000000000000,0\n1700000000000000002,4000000000000,0\n1700000000000000003,4000000000003,1\n1700000000000000004,4000000000003,1\n"
+  lines = """
+    0.5,1,sync,2,0,0.000000,0,0.000000,0.485928,,,
+    0.5,1,8,2,0,0.000000,0,0.000000,0.485928,,,
+
+    """
+  with_tool(() => {
+    write_file("t.csv", table)
+    expect run_command("sweep t.csv --scale --workers 1 --passes 2")
+      == CommandResult { stdout: header + lines, stderr: ignored("x") + shaky("edge") }
+  })
+}
