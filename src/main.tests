@@ -931,3 +931,55 @@ test "a scaled run warns of a column that's constant once it's read" with scenar
       == CommandResult { stdout: header + lines, stderr: ignored("x") + shaky("edge") }
   })
 }
+
+// A column is a base plus a little, times a power of two, so a float holds each number exactly.
+// At most of these bases, a gap of one more or less decides whether it barely varies.
+table Base   | value: Int {
+  zero       | 0
+  below_one  | 600_000_000_000
+  just_below | 999_999_999_998
+  one        | 1_000_000_000_000
+  three      | 2_999_999_999_997
+  last_digit | 9_000_000_000_000_000
+}
+
+table Power | factor: F64 {
+  one       | 1.0
+  smallest  | 5e-324
+  small     | F64(1).ldexp(-60)
+  largest   | F64(1).ldexp(971)
+}
+
+data Column { base: Base, power: Power, is_negative: Bool, extras: [Few; 3] }
+
+fn Column.cell(self, row: Int) -> F64 {
+  F64(@base.value + @extras[row]) * @power.factor * if @is_negative { -1.0 } else { 1.0 }
+}
+
+// The ticket's words, in whole numbers.
+fn Column.expected_warning(self, name: Str) -> Text {
+  least = min(@extras[0], min(@extras[1], @extras[2]))
+  most = max(@extras[0], max(@extras[1], @extras[2]))
+  if least == most { return ignored(name) }
+  if (most - least) * 1_000_000_000_000 <= @base.value + most { shaky(name) } else { "" }
+}
+
+test "a scaled run warns of exactly the columns that are constant or barely vary" (
+  columns: [Column; 4],
+) with scenarios {
+  command = each("train t.csv", "train t.csv --simulate", "sweep t.csv --step 1,2 --test t.csv")
+  names = ["d", "a", "c", "b"]
+
+  // The label is constant too, but it isn't a feature.
+  var table = "y,{names.join(",")}\n", expected = ""
+  for row in 0..3 {
+    table.add("1,{columns.map(column => "{column.cell(row)}").join(",")}\n")
+  }
+
+  for at, column in columns { expected.add(column.expected_warning(names[at])) }
+  with_tool(() => {
+    write_file("t.csv", table)
+    result = run_command("{command} --label y --workers 1 --passes 1 --scale")
+    expect result.exit_code == 0 and result.stderr == expected
+  })
+}
