@@ -24,6 +24,7 @@
     a scaled, simulated run, apart from rounding.
 15. Scoring the training table with a scaled run's model gives the loss of its last pass, apart from
     rounding.
+16. A scaled run warns of exactly the columns that are constant or barely vary.
 
 ## Other rules
 - The weights and the bias start at zero, and every worker begins by reading version 0.
@@ -53,8 +54,8 @@
 - A sweep prints each line as its run ends.
 - A run overflows on the test file whenever `score` would refuse it with that run's weights, even for
   a row that has no label.
-- With `--scale`, a column is constant only if its numbers are exactly equal once they're read. A
-  difference in the last digit is scaled up like any other.
+- The warnings about columns come after the checks, so a command that's refused before any run gives
+  none. A name that isn't one plain word is in quotes, as in other messages.
 - A second file must still have a column that was constant in a scaled run, but its cells may hold
   anything, even text or nothing.
 - A row of a second file is too large to score if one of its scaled numbers overflows. In a sweep,

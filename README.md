@@ -41,13 +41,32 @@ that worker's `--slow`. Nothing else takes time. Gradients that are due together
 their reads, and the first reads go by worker number. A worker reads again as soon as its gradient is
 judged, before the next arrives.
 
-With `--scale`, the table can be in its own units, however large or small. The means and the deviations
+With `--scale`, the table can be in its own units, large or small. The means and the deviations
 are those of the whole training table, and the variance divides by the number of rows. The report is
 what you'd get by scaling the table by hand, so each weight is per standard deviation of its column,
 and the bias is the log odds of a row at the means. The model keeps the scales, so `score` and `--test`
 take a second file in the training table's units. A column with the same number in every row counts
 as 0, and has no effect on any score. Don't give a scaled model to a build from before `--scale`,
 which would ignore its scales.
+
+Each number is read as the nearest 64-bit float, which keeps 15 to 17 significant digits, so
+1700000000000000001 and 1700000000000000004 are the same number. Below about 2e-308 it keeps fewer, below
+about 2.5e-324 it's read as 0, and above about 1.8e308 it's refused. With `--scale`, `train` and `sweep`
+name two kinds of feature on standard error, once each, in the table's order, before any run. The
+figures and the exit code are as usual.
+
+    stale: warning: column x is constant, so it's ignored
+    stale: warning: column rate barely varies, so rounding may decide the scores
+
+The first is for numbers that are all equal once they're read. The second is for any other column whose
+largest and smallest differ by at most 1e-12 times its largest magnitude. Its differences are scaled up
+like any others, so drop the column if they're only rounding. If they're real, subtract a round number
+from it before it's read. The rule has limits:
+- It misses coarser rounding, such as a 32-bit float's 0.1 and 0.10000000149, and noise around 0, such
+  as 0 and 1e-17. Those can decide the scores too.
+- It can't tell rounding from real differences, so it also warns of 4000000000000 and 4000000000003.
+- It looks only at the training table's extremes. One distant row is enough to silence it, and a second
+  file isn't checked.
 
 If any worker ends the run with no accepted gradient, `train` says so on standard error, and counts
 the rows in those workers' shards. The report, the model and the exit code are as usual.

@@ -2,14 +2,16 @@
 import csv
 import ./blank_lines
 import ./logistic { Example }
-import ./scaling { Scale }
+import ./scaling { Doubt, Scale }
 
-// If the examples have been scaled, `scales` has each feature's scale.
+// If the examples have been scaled, `scales` has each feature's scale, and `doubts` has any doubt
+// about it.
 pub data Dataset {
   label: Text,
   feature_names: List<Text>,
   examples: List<Example>,
   scales: List<Scale>? = none,
+  doubts: List<Doubt?> = [],
 }
 
 pub type Problem =
@@ -159,7 +161,9 @@ pub fn scaled(take table: Dataset) -> Dataset {
   claim result.scales is some(scales)
     and scales.size == (old table).feature_names.size
     and every at, scale in scales {
-      if measure_column((old table).examples, at) returns measured { identical(scale, measured) }
+      if measure_column((old table).examples, at) returns measured {
+        identical(scale, measured.scale)
+      }
     }
 
   // The names and the rows stay as they were, but for each number, which gets its column's scale.
@@ -170,21 +174,27 @@ pub fn scaled(take table: Dataset) -> Dataset {
     is_scaled_from(example, (old table).examples[row], scales)
   }
 
-  scales = List.filled_by(table.feature_names.size, at => measure_column(table.examples, at))
+  columns = List.filled_by(table.feature_names.size, at => measure_column(table.examples, at))
+  scales = columns.map(column => column.scale)
+  doubts = columns.map(column => column.doubt)
   var examples = take table.examples
   for edit example in examples { scale_example(edit example, scales) }
-  Dataset { label: table.label, feature_names: table.feature_names, examples, scales }
+  Dataset { label: table.label, feature_names: table.feature_names, examples, scales, doubts }
 }
 
-fn measure_column(examples: [Example], at: Int) -> Scale {
+data Measured { scale: Scale, doubt: Doubt? }
+
+fn measure_column(examples: [Example], at: Int) -> Measured {
   claim last scaling.measure(column) returned measured
-    and identical(result, measured)
+    and identical(result.scale, measured)
     and column.size == examples.size
     and every row, example in examples {
       example.features.get(at) is some(number) and identical(column[row], number)
     }
 
-  scaling.measure(examples.map(example => example.features[at]))
+  numbers = examples.map(example => example.features[at])
+  scale = scaling.measure(numbers)
+  Measured { scale, doubt: scaling.doubt_about(numbers, scale) }
 }
 
 spec fn is_scaled_from(example: Example, original: Example, scales: [Scale]) -> Bool {

@@ -10,6 +10,7 @@ import ./lists { Bounds, Counts, Steps }
 import ./logistic { Example }
 import ./model { Model }
 import ./report
+import ./scaling { Doubt }
 import ./scoring
 import ./sweep { Study }
 import ./training { Count, Plan }
@@ -123,6 +124,16 @@ fn check_workers(workers: Count, loaded: Dataset) {
   }
 }
 
+fn warn_of_columns(loaded: Dataset) {
+  for at, doubt in loaded.doubts {
+    if doubt is some(found) { warn_of_column(loaded.feature_names[at], found) }
+  }
+}
+
+fn warn_of_column(name: Str, doubt: Doubt) {
+  Log.line("stale: warning: column {name} {doubt.message}")
+}
+
 fn record(examples: [Example], options: Train) -> History {
   // It's the history of a run on these examples, by the clock that was asked for.
   claim if succeeds {
@@ -210,6 +221,7 @@ fn train(table: Path, options: Train) {
 
   loaded = load(table, options.label, options.scale)
   check_workers(options.workers, loaded)
+  warn_of_columns(loaded)
 
   recorded = record(loaded.examples, options)
   trained = Model(loaded, recorded.final_parameters().weights)
@@ -257,6 +269,8 @@ fn run_sweep(table: Path, options: Sweep) {
   if test_text is some(text) {
     sweep.check_test_file(loaded, text) catch e { fail error.other("in the test file: {e}") }
   }
+
+  warn_of_columns(loaded)
 
   // Each line is flushed by itself, so that a long sweep shows how far it has got.
   io.with_stdout(add => add(sweep.header))

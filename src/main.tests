@@ -707,18 +707,22 @@ test "a scaled run prints what a run on the table scaled by hand does" with scen
     write_file("own.csv", own_units)
     write_file("hand.csv", by_hand)
     scaled = run_command("train own.csv --scale {options}{clock}")
-    expect scaled.exit_code == 0 and scaled == run_command("train hand.csv {options}{clock}")
+    plain = run_command("train hand.csv {options}{clock}")
+    expect plain.exit_code == 0
+    expect scaled == CommandResult { stdout: plain.stdout, stderr: ignored("rate") + plain.stderr }
   })
 }
 
 test "a table of one row, or of labels alone, can be scaled" with scenarios {
-  (table, by_hand) = each(("x,y\n7,1\n", "x,y\n0,1\n"), ("y\n1\n0\n1\n", "y\n1\n0\n1\n"))
+  (table, by_hand, stderr) =
+    each(("x,y\n7,1\n", "x,y\n0,1\n", ignored("x")), ("y\n1\n0\n1\n", "y\n1\n0\n1\n", ""))
   with_tool(() => {
     write_file("own.csv", table)
     write_file("hand.csv", by_hand)
     scaled = run_command("train own.csv --workers 1 --scale --out own.json")
-    expect scaled.exit_code == 0
-    expect scaled == run_command("train hand.csv --workers 1 --out hand.json")
+    plain = run_command("train hand.csv --workers 1 --out hand.json")
+    expect plain.exit_code == 0 and plain.stderr == ""
+    expect scaled == CommandResult { stdout: plain.stdout, stderr }
     expect run_command("score own.json own.csv") == run_command("score hand.json hand.csv")
   })
 }
@@ -759,11 +763,12 @@ test "a scaled sweep is the same in any units" with scenarios {
 }
 
 test "a test file is in the table's own units, and a constant column has no effect" with scenarios {
-  (table, held) = each(
-    (ages, "age,income,y\n70,120000,1\n66,20000,1\n18,500000,\n"),
+  (table, held, stderr) = each(
+    (ages, "age,income,y\n70,120000,1\n66,20000,1\n18,500000,\n", ""),
     (
       "age,rate,income,y\n23,0.1,31000,0\n35,0.1,52000,0\n47,0.1,88000,1\n52,0.1,46000,1\n29,0.1,73000,1\n61,0.1,39000,0\n40,0.1,95000,1\n",
       "age,rate,income,y\n70,9,120000,1\n66,-400,20000,1\n",
+      ignored("rate"),
     ),
   )
   lines = """
@@ -777,7 +782,7 @@ test "a test file is in the table's own units, and a constant column has no effe
     write_file("t.csv", table)
     write_file("s.csv", held)
     expect run_command("sweep t.csv --scale --step 0.5,2 --workers 2 --passes 4 --test s.csv")
-      == CommandResult { stdout: header + lines }
+      == CommandResult { stdout: header + lines, stderr }
   })
 }
 
@@ -981,5 +986,28 @@ test "a scaled run warns of exactly the columns that are constant or barely vary
     write_file("t.csv", table)
     result = run_command("{command} --label y --workers 1 --passes 1 --scale")
     expect result.exit_code == 0 and result.stderr == expected
+  })
+}
+
+test "the columns' warnings come before the run, even one that's slow or overflows" with scenarios {
+  overflow =
+    failure("the numbers overflowed in pass 1: use a smaller step, or scale the features down")
+  with_tool(() => {
+    write_file("t.csv", "a,b,c,unit price,y\n1,1,1,5,0\n2,2,2,5,1\n")
+    process = start_command("train t.csv --scale --workers 1 --passes 1 --step 1.7e308 --delay 1h")
+    expect process.wait_for_exit(1m) is none and process.stderr() == ignored("\"unit price\"")
+    expect process.wait_for_exit(2h) == 1
+    expect process.stderr() == ignored("\"unit price\"") + overflow.stderr
+  })
+}
+
+test "no column is warned of without --scale, or by a command that's refused" with scenarios {
+  command = each("train", "sweep")
+  with_tool(() => {
+    write_file("t.csv", "a,b,y\n5,0.1,0\n5,0.10000000000000002,1\n")
+    plain = run_command("{command} t.csv --workers 1")
+    expect plain.exit_code == 0 and plain.stderr == ""
+    expect run_command("{command} t.csv --workers 3 --scale")
+      == failure("each worker needs a row, so --workers can be at most 2")
   })
 }

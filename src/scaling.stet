@@ -11,6 +11,12 @@ type Positive = F64 where it > 0.0, "must be above 0"
 // `mean`, which matters if the numbers differ only in their last digits.
 pub data Spread { unit: Positive, mean: F64, mean_remainder: F64, deviation: Positive }
 
+// Why a column may not count in the way that its owner expects, once it's scaled.
+pub table Doubt | message: LogLine {
+  constant      | "is constant, so it's ignored"
+  barely_varies | "barely varies, so rounding may decide the scores"
+}
+
 const max_exponent = 1023  // A float has no larger power of two.
 
 // The numbers have to be finite. The variance divides by how many there are.
@@ -31,6 +37,17 @@ pub fn measure(column: [F64]) -> Scale {
 
 fn mean_of(column: [F64], term: fn(F64) -> F64) -> F64 {
   math.sum_of(column, term) / F64(column.size)
+}
+
+// The numbers have to be finite, and `scale` has to be theirs.
+pub fn doubt_about(column: [F64], scale: Scale) -> Doubt? {
+  if scale is :constant { return :constant }
+
+  low = try column.min()
+  high = try column.max()
+
+  // Near the limit this product is exact, while 1e-12 times the magnitude would be rounded.
+  if (high - low) * 1e12 <= max(low.abs(), high.abs()) { :barely_varies } else { none }
 }
 
 // It's infinite for a number that's more deviations from the mean than a float can hold.

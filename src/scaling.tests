@@ -58,3 +58,16 @@ test "a constant column counts as 0, and so does any other number in it" (
 }
 
 test "the two zeros are the same number" { expect measure([0.0, -0.0]) is :constant }
+
+fn doubt(column: [F64]) -> Doubt? { doubt_about(column, measure(column)) }
+
+test "a column barely varies right up to the limit, and no further" {
+  factor = each(1.0, -1.0, 5e-324, F64(1).ldexp(971))
+  expect doubt([1e12 * factor, (1e12 - 1.0) * factor]) == :barely_varies
+  expect doubt([(1e12 - 2.0) * factor, (1e12 - 1.0) * factor]) is none
+}
+
+test "a column on both sides of 0 varies, even if its range overflows" {
+  size = each(5e-324, 1.0, F64.max_value())
+  expect doubt([-size, size]) is none
+}
