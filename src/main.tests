@@ -1011,3 +1011,15 @@ test "no column is warned of without --scale, or by a command that's refused" wi
       == failure("each worker needs a row, so --workers can be at most 2")
   })
 }
+
+test "a model with a misspelled key is refused, and the key is named" with scenarios {
+  with_tool(() => {
+    write_file(
+      "m.json",
+      `{"label": "y", "weights": {"age": 0.25}, "bias": 0, "Scales": {"age": {"varying": {"unit": 64, "mean": 0.625, "mean_remainder": 0, "deviation": 0.03125}}}}`,
+    )
+    write_file("s.csv", "age\n42\n")
+    expect run_command("score m.json s.csv")
+      == failure("\"m.json\" isn't a saved model: the key Scales isn't known")
+  })
+}
