@@ -60,4 +60,5 @@
   anything, even text or nothing.
 - A row of a second file is too large to score if one of its scaled numbers overflows. In a sweep,
   that's an overflow of each run, and not a fault that's found before the runs.
-- A saved model is refused if it has scales, but not one for each weight.
+- A saved model is refused if it has scales, but not one for each weight. A scale for a feature that
+  has no weight is ignored, since a feature may have any name.

@@ -76,7 +76,8 @@ the rows in those workers' shards. The report, the model and the exit code are a
 `score` prints `row,probability,prediction` as CSV. It finds the features by name, and ignores other
 columns. If any rows have labels, it prints the accuracy and the loss of just those, on standard
 error. A label cell that's empty or only spaces means that the label isn't known, and its row is
-scored like any other. `train` needs every label.
+scored like any other. `train` needs every label. `score` refuses a model that has a key that it doesn't
+know, at any depth, and names the key. A feature may have any name.
 
 All commands refuse a table that repeats a column's name, or has a space outside a cell's quotes, as
 in `"a", "b"`. They also refuse a first row of only numbers, since it can't be told from a missing header.

@@ -2,7 +2,6 @@
 import cli
 import error
 import io
-import json
 import ./dataset { Dataset }
 import ./history { History }
 import ./keeper { Bound, Step }
@@ -293,7 +292,8 @@ fn run_sweep(table: Path, options: Sweep) {
 
 // The summary goes to standard error, so that the output is only CSV.
 fn score(model_file: Path, table: Path) {
-  trained = Model.decode(io.read(model_file)) catch json.Error(e) {
+  saved = io.read(model_file)
+  trained = Model.decode(saved) catch e {
     fail error.other("{model_file} isn't a saved model: {e}")
   }
 

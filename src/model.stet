@@ -55,7 +55,40 @@ fn by_name<T: Copy>(names: [Text], values: [T]) -> Map<Text, T> {
 
 pub fn Model.encode(self) -> Text { json.pretty(json.encode(self)) + "\n" }
 
-pub fn Model.decode(saved: [u8]) -> Model { json.decode<Model>(saved) }
+pub data UnknownKey { key: Text }
+
+pub UnknownKey is Shown {
+  fn text(self) -> LogLine { "the key {@key} isn't known" }
+}
+
+pub fn Model.decode(saved: [u8]) -> Model {
+  json.decode_strict<Model>(saved) catch e {
+    if unknown_key(saved) is some(key) { fail UnknownKey { key } }
+    fail e
+  }
+}
+
+// The strict reader refuses every unknown key, but its message often leaves the name out.
+fn unknown_key(saved: [u8]) -> Text? {
+  doc = json.parse(saved) catch _ { return none }
+  if key_outside(doc.root(), ["label", "weights", "bias", "scales"]) is some(key) { return key }
+
+  for scale in try doc.at("scales").as_object() {
+    found = key_outside(scale.value, ["constant", "varying"])
+      else key_outside(scale.value.at("varying"), ["unit", "mean", "mean_remainder", "deviation"])
+    if found is not none { return found }
+  }
+
+  none
+}
+
+fn key_outside(node: json.Node, known: [Str]) -> Text? {
+  for member in try node.as_object() {
+    if not known.has(member.name) { return member.name }
+  }
+
+  none
+}
 
 // A saved model reads back with the same names in the same order, and every digit of each weight.
 pub proof fn reads_back(model: Model) { claim json.is_copy(Model.decode(model.encode()), model) }
