@@ -1023,3 +1023,33 @@ test "a model with a misspelled key is refused, and the key is named" with scena
       == failure("\"m.json\" isn't a saved model: the key Scales isn't known")
   })
 }
+
+test "a scaled run reports each column's mean and deviation" with scenarios {
+  report = """
+    pass  accepted  rejected  version      loss
+       1         1         0        1  0.605230
+
+    staleness  accepted  rejected
+            0         1         0
+        total         1         0
+
+    worker  accepted  rejected
+         1         1         0
+
+    feature  weight  mean   deviation
+    age      0.125   40     2
+    scales   0
+    income   -0.125  40000  10000
+    (bias)   -0.125
+
+    """
+  table = "age,scales,income,y\n38,0.1,30000,0\n42,0.1,30000,1\n38,0.1,50000,0\n42,0.1,50000,0\n"
+  with_tool(() => {
+    write_file("t.csv", table)
+    write_file("s.csv", "income,scales,age\n20000,7,50\n90000,0.1,36\n")
+    expect run_command("train t.csv --scale --workers 1 --passes 1 --out m.json")
+      == CommandResult { stdout: report, stderr: ignored("scales") }
+    expect run_command("score m.json s.csv")
+      == CommandResult { stdout: "row,probability,prediction\n1,0.679179,1\n2,0.268941,0\n" }
+  })
+}
