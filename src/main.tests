@@ -1053,3 +1053,62 @@ test "a scaled run reports each column's mean and deviation" with scenarios {
       == CommandResult { stdout: "row,probability,prediction\n1,0.679179,1\n2,0.268941,0\n" }
   })
 }
+
+fn float(text: Str) -> F64 { text.to_float() else panic("{text} isn't a finite number") }
+
+// Works out a row's log odds from a report, and how far off the report's rounding could put them.
+fn odds_by_hand(report: Str, numbers: Map<Text, F64>) -> (F64, F64) {
+  var odds = 0.0, slack = 0.0
+  for line in report.cut_text("\nfeature").1?.lines() else panic("there are no weights") {
+    expect not line.ends_with(" ")
+    match words(line) {
+      ["weight", ..] => {}
+      ["(bias)", bias] => odds += float(bias)
+      [name, weight] => odds += float(weight) * numbers[name]
+      [name, weight, printed_mean, printed_deviation] => {
+        (mean, deviation) = (float(printed_mean), float(printed_deviation))
+
+        // A deviation that's below the smallest float is rounded to 0, which leaves no digits.
+        if deviation == 0.0 { return (0.0, F64.infinity()) }
+
+        // Each is divided first, since their difference could overflow.
+        scaled = if mean.abs() > 1e300 {
+          numbers[name] / deviation - mean / deviation
+        } else {
+          (numbers[name] - mean) / deviation
+        }
+
+        odds += float(weight) * scaled
+        slack += float(weight).abs() * (gap_at(mean) + scaled.abs() * gap_at(deviation)) / deviation
+      }
+      else => panic("{line} isn't a row of weights")
+    }
+  }
+
+  (odds, slack)
+}
+
+fn gap_at(number: F64) -> F64 { number.abs().nextafter(F64.infinity()) - number.abs() }
+
+test "a row's score follows from the report alone" (
+  rows: Sample,
+  others: Sample,
+  units: [Units; 2],
+  is_scaled: Bool,
+) with scenarios {
+  (options, used) = if is_scaled { (" --scale", units) } else { ("", [Units.plain, Units.tenths]) }
+  second = table_in(used, others)
+  with_tool(() => {
+    write_file("t.csv", table_in(used, rows))
+    write_file("s.csv", second)
+    report = run_command("train t.csv --workers 1 --passes 2 --out m.json{options}").stdout
+    scores = run_command("score m.json s.csv").stdout.lines()
+    expect scores.size == others.size + 1
+    for at, line in second.lines()[1..] {
+      cells = line.split(',').map(cell => float(cell))
+      (odds, slack) = odds_by_hand(report, Map.of_pairs([("a", cells[0]), ("b", cells[1])]))
+      printed = scores[at + 1].split(',').map(cell => float(cell))[1]
+      expect (printed - 1.0 / (1.0 + (-odds).exp())).abs() <= last_digit + slack
+    }
+  })
+}
