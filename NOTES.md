@@ -1,10 +1,8 @@
 # Notes
 
 ## Open questions
-- In which units should a scaled run report its weights? The ticket doesn't say. They're those of the
-  scaled features, as if the table had been scaled by hand, and the model keeps each column's scale
-  beside them. In the table's own units, a weight can overflow, and a column with a large mean and a
-  small deviation would cost the scores their digits, which would break rule 15.
+- Should `score` refuse a model that has a scale for a feature with no weight? That key is a feature's
+  name, which may be anything, so it isn't taken as unknown, and the scale is ignored.
 
 ## Rules that must always hold
 1. The version rises by exactly one for each gradient applied, and at no other time.
@@ -13,7 +11,8 @@
 4. No worker's gradient for a given version is ever applied twice.
 5. Every gradient that a worker computes is in the report, once.
 6. Every row of my table is in exactly one worker's shard.
-7. A second file is scored with exactly the weights that the run reported, each on its own column.
+7. A second file is scored with exactly the weights that the run reported, each on its own column,
+   scaled by any mean and deviation that the run reported.
 8. A run warns exactly when some worker had no gradient accepted, and the warning's counts are true.
 9. Adding blank lines to a table of two or more columns never changes its rows.
 10. Blanking a label never changes any row's score, and keeps that row out of the summary.
@@ -25,6 +24,8 @@
 15. Scoring the training table with a scaled run's model gives the loss of its last pass, apart from
     rounding.
 16. A scaled run warns of exactly the columns that are constant or barely vary.
+17. A row's score follows from the report alone, apart from rounding: its log odds are the bias, plus
+    each weight times its own column's number, scaled by any reported mean and deviation.
 
 ## Other rules
 - The weights and the bias start at zero, and every worker begins by reading version 0.
@@ -60,5 +61,4 @@
   anything, even text or nothing.
 - A row of a second file is too large to score if one of its scaled numbers overflows. In a sweep,
   that's an overflow of each run, and not a fault that's found before the runs.
-- A saved model is refused if it has scales, but not one for each weight. A scale for a feature that
-  has no weight is ignored, since a feature may have any name.
+- A saved model is refused if it has scales, but not one for each weight.

@@ -42,12 +42,25 @@ their reads, and the first reads go by worker number. A worker reads again as so
 judged, before the next arrives.
 
 With `--scale`, the table can be in its own units, large or small. The means and the deviations
-are those of the whole training table, and the variance divides by the number of rows. The report is
+are those of the whole training table, and the variance divides by the number of rows. The figures are
 what you'd get by scaling the table by hand, so each weight is per standard deviation of its column,
 and the bias is the log odds of a row at the means. The model keeps the scales, so `score` and `--test`
 take a second file in the training table's units. A column with the same number in every row counts
 as 0, and has no effect on any score. Don't give a scaled model to a build from before `--scale`,
 which would ignore its scales.
+
+A scaled run reports each column's mean and deviation, in its own units, unless it's constant.
+
+    feature  weight  mean   deviation
+    age      0.125   40     2
+    rate     0
+    income   -0.125  40000  10000
+    (bias)   -0.125
+
+A row's log odds are the bias, plus each weight times `(number - mean) / deviation`. For an age of 50
+and an income of 20000, that's -0.125 + 0.125 × 5 - 0.125 × -2 = 0.75. The report rounds each mean and
+deviation to one float, and the model keeps more. So a score that's worked out by hand can be well off if
+a column barely varies, or if its deviation is below about 1e-320. The very smallest are printed as 0.
 
 Each number is read as the nearest 64-bit float, which keeps 15 to 17 significant digits, so
 1700000000000000001 and 1700000000000000004 are the same number. Below about 2e-308 it keeps fewer, below

@@ -1,4 +1,5 @@
 // These tests run the real main on a simulated machine.
+import unicode
 import server/scenarios {
   CommandResult, check_all_or_nothing, read_file, run_command, start_command, write_file,
 }
@@ -665,7 +666,10 @@ test "each line of a sweep is what train and score give for that run alone" (
 
 // The second table is the first in other units, so the weight is that of the scaled feature.
 test "a scaled run's model scores a second file in the table's own units" with scenarios {
-  (table, second) = each(("x,y\n-1,0\n1,1\n", "x\n4\n8\n"), ("x,y\n90,0\n110,1\n", "x\n140\n180\n"))
+  (table, second, scale) = each(
+    ("x,y\n-1,0\n1,1\n", "x\n4\n8\n", "0     1"),
+    ("x,y\n90,0\n110,1\n", "x\n140\n180\n", "100   10"),
+  )
   report = """
     pass  accepted  rejected  version      loss
        1         1         0        1  0.575939
@@ -677,8 +681,8 @@ test "a scaled run's model scores a second file in the table's own units" with s
     worker  accepted  rejected
          1         1         0
 
-    feature  weight
-    x        0.25
+    feature  weight  mean  deviation
+    x        0.25    {scale}
     (bias)   0
 
     """
@@ -696,6 +700,14 @@ test "a scaled run's model scores a second file in the table's own units" with s
   })
 }
 
+// The report of a run on a table that was scaled by hand, with these cells after its weights.
+fn with_scales(report: Str, cells: [Str]) -> Text {
+  (counts, weights) = report.cut_text("feature")
+  rows = ("feature" + (weights else panic("there are no weights"))).lines().map(words)
+  added = ["mean deviation"] + cells + [""]
+  counts + unicode.format_table(List.filled_by(rows.size, at => rows[at] + words(added[at])), [])
+}
+
 // The means are 40 and 3000, and the deviations are 10 and 2000. No shard has the same.
 test "a scaled run prints what a run on the table scaled by hand does" with scenarios {
   own_units =
@@ -709,7 +721,10 @@ test "a scaled run prints what a run on the table scaled by hand does" with scen
     scaled = run_command("train own.csv --scale {options}{clock}")
     plain = run_command("train hand.csv {options}{clock}")
     expect plain.exit_code == 0
-    expect scaled == CommandResult { stdout: plain.stdout, stderr: ignored("rate") + plain.stderr }
+    expect scaled == CommandResult {
+      stdout: with_scales(plain.stdout, ["40 10", "", "3000 2000"]),
+      stderr: ignored("rate") + plain.stderr,
+    }
   })
 }
 
@@ -722,7 +737,7 @@ test "a table of one row, or of labels alone, can be scaled" with scenarios {
     scaled = run_command("train own.csv --workers 1 --scale --out own.json")
     plain = run_command("train hand.csv --workers 1 --out hand.json")
     expect plain.exit_code == 0 and plain.stderr == ""
-    expect scaled == CommandResult { stdout: plain.stdout, stderr }
+    expect scaled == CommandResult { stdout: with_scales(plain.stdout, [""]), stderr }
     expect run_command("score own.json own.csv") == run_command("score hand.json hand.csv")
   })
 }
@@ -1079,7 +1094,8 @@ fn odds_by_hand(report: Str, numbers: Map<Text, F64>) -> (F64, F64) {
         }
 
         odds += float(weight) * scaled
-        slack += float(weight).abs() * (gap_at(mean) + scaled.abs() * gap_at(deviation)) / deviation
+        slack += float(weight).abs()
+          * (gap_at(mean) / deviation + gap_at(deviation) / deviation * scaled.abs())
       }
       else => panic("{line} isn't a row of weights")
     }

@@ -117,12 +117,22 @@ fn worker_rows(counted: Ledger) -> List<Row> {
   )
 }
 
-// The weights have all their digits, since a feature with large values has a tiny one.
+// The numbers have all their digits, since a feature with large values has a tiny weight.
 fn weight_table(model: Model) -> Text {
-  var rows: List<Row> = [["feature", "weight"]]
-  for name, weight in model.weights { rows.push([name, "{weight}"]) }
+  var header: Row = ["feature", "weight"]
+  if model.scales is not none { header.extend(["mean", "deviation"]) }
+  var rows: List<Row> = [header]
+  for name, weight in model.weights { rows.push(weight_row(model, name, weight)) }
   rows.push(["(bias)", "{model.bias}"])
   unicode.format_table(rows, [])
+}
+
+fn weight_row(model: Model, name: Str, weight: F64) -> Row {
+  if model.scales is some(scales) and scales[name] is :varying(spread) {
+    [name, "{weight}", "{spread.mean_in_own_units()}", "{spread.deviation_in_own_units()}"]
+  } else {
+    [name, "{weight}"]
+  }
 }
 
 fn tally_row(heading: Str, tally: Tally) -> Row {

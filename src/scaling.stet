@@ -39,6 +39,12 @@ fn mean_of(column: [F64], term: fn(F64) -> F64) -> F64 {
   math.sum_of(column, term) / F64(column.size)
 }
 
+pub fn Spread.mean_in_own_units(self) -> F64 { (@mean + @mean_remainder) * @unit }
+
+// A deviation is at most the column's largest magnitude, but rounding can take it past the last
+// float.
+pub fn Spread.deviation_in_own_units(self) -> F64 { min(@deviation * @unit, F64.max_value()) }
+
 // The numbers have to be finite, and `scale` has to be theirs.
 pub fn doubt_about(column: [F64], scale: Scale) -> Doubt? {
   if scale is :constant { return :constant }

@@ -71,3 +71,41 @@ test "a column on both sides of 0 varies, even if its range overflows" {
   size = each(5e-324, 1.0, F64.max_value())
   expect doubt([-size, size]) is none
 }
+
+fn spread_of(column: [F64]) -> Spread {
+  :varying(spread) = measure(column) else panic("the column is constant")
+  spread
+}
+
+test "the mean and the deviation are in the column's own units, whatever its size" {
+  factor = each(1.0, 5e-324, F64(1).ldexp(1020))
+  spread = spread_of([2.0, 4.0, 4.0, 4.0, 5.0, 5.0, 7.0, 9.0].map(number => number * factor))
+  expect spread.mean_in_own_units() == 5.0 * factor
+  expect spread.deviation_in_own_units() == 2.0 * factor
+}
+
+// A float can't hold these numbers' sum, so the first estimate of their mean is off.
+test "the mean of a column that's far from 0 is the nearest float" (column: List<i8>) {
+  if column.all(number => number == column[0]) { return }
+  mean = F64(column.sum(number => Int(number))) / F64(column.size)
+  found = spread_of(column.map(number => F64(number) + 9e15)).mean_in_own_units()
+  expect (found - 9e15 - mean).abs() <= 0.5
+}
+
+test "the mean and the deviation of the largest numbers are finite" (others: List<(Bool, Bool)>) {
+  most = F64.max_value()
+  near = others.map(((is_less, is_negative)) => {
+    (if is_less { most.nextafter(0.0) } else { most }) * if is_negative { -1.0 } else { 1.0 }
+  })
+
+  rows =
+    each(near + [most, most.nextafter(0.0)], near + near.map(number => -number) + [most, -most])
+  spread = spread_of(rows)
+  expect spread.mean_in_own_units().is_finite() and spread.deviation_in_own_units().is_finite()
+}
+
+test "a deviation that rounds to above the largest float is that float" {
+  most = F64.max_value()
+  column = List.filled(153, most) + List.filled(153, -most) + [most, -most]
+  expect spread_of(column).deviation_in_own_units() == most
+}
