@@ -1128,3 +1128,54 @@ test "a row's score follows from the report alone" (
     }
   })
 }
+
+test "an option that takes a value is refused if it's given twice" with scenarios {
+  (command, name, first, second) = each(
+    ("train", "--label", "y", "z"),
+    ("train", "--workers", "1", "2"),
+    ("train", "--step", "1", "2"),
+    ("train", "--bound", "1", "2"),
+    ("train", "--passes", "1", "2"),
+    ("train", "--delay", "1ms", "2ms"),
+    ("train", "--out", "a.json", "b.json"),
+    ("sweep", "--label", "y", "z"),
+    ("sweep", "--workers", "1", "2,3"),
+    ("sweep", "--step", "1", "2,3"),
+    ("sweep", "--bound", "1", "2"),
+    ("sweep", "--passes", "1", "2"),
+    ("sweep", "--delay", "1ms", "2ms"),
+    ("sweep", "--target", "1", "2"),
+    ("sweep", "--test", "table.csv", "gone.csv"),
+  )
+  again = each("{name} {second}", "{name}={first}")
+  with_tool(() => {
+    result = run_command("{command} {name} {first} table.csv {again}")
+    expect result.exit_code == 2 and result.stdout == ""
+    expect result.stderr.contains("{name} was given twice")
+    expect read_file("a.json") is none and read_file("b.json") is none
+  })
+}
+
+test "-o and --out are the same option" with scenarios {
+  with_tool(() => {
+    result = run_command("train table.csv --out a.json -o b.json")
+    expect result.exit_code == 2 and result.stderr.contains("--out was given twice")
+  })
+}
+
+test "--slow, a list's item and a flag can be repeated" with scenarios {
+  lines = """
+    0.5,2,sync,2,0,0.000000,0,0.060000,0.485928,,,
+    0.5,2,8,4,0,0.750000,0,0.030000,0.460022,,,
+    0.5,2,8,4,0,0.750000,0,0.030000,0.460022,,,
+
+    """
+  with_tool(() => {
+    write_file("t.csv", "x,y\n-1,0\n1,1\n")
+    expect run_command("sweep t.csv --workers 2 --bound 8,8 --passes 2 --slow 1=10ms --slow 2=30ms")
+      == CommandResult { stdout: header + lines }
+
+    twice = run_command("train table.csv --scale --simulate --scale --simulate")
+    expect twice.exit_code == 0 and twice == run_command("train table.csv --scale --simulate")
+  })
+}
