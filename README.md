@@ -99,7 +99,8 @@ A blank line is one that's empty, or has only spaces and tabs, outside quotes. I
 column, one between the header and the last row is a missing value, and every command refuses it. All
 others are ignored. They get no row number, but count in the line numbers of messages.
 
-The exit code is 2 for a mistake in the command line, and 1 if the work can't be done.
+The exit code is 2 for a mistake in the command line, and 1 if the work can't be done. It's a mistake
+to give an option that takes a value twice, even with the same value, unless it's `--slow`.
 
 ## Running a study
 

@@ -303,7 +303,7 @@ fn score(model_file: Path, table: Path) {
 }
 
 fn main() -> u8 {
-  command = cli.read<Command>("stale") catch e { return cli.report(e) }
+  command = cli.read<Command>("stale", reject_repeats: true) catch e { return cli.report(e) }
   match command {
     :train(table, options) => train(table.path(), options)
     :sweep(table, options) => run_sweep(table.path(), options)
