@@ -1,5 +1,6 @@
 // The command line, and the files that it names.
 import cli
+import csv
 import error
 import io
 import ./dataset { Dataset }
@@ -255,6 +256,10 @@ fn run_sweep(table: Path, options: Sweep) {
   // Every run is on that one table, which is scaled exactly when that was asked for.
   claim before load(_, _, is_scaled) { is_scaled == options.scale }
   claim before Study.line(_, _, used, _) { last load returned loaded and identical(used, loaded) }
+
+  // The files are read and parsed before the first run, and never again.
+  claim before io.read_text(_, _) { Study.line never called }
+  claim before csv.Reader.next(_) { Study.line never called }
 
   // A sweep that succeeds had no run that overflowed.
   claim if succeeds { Study.line never failed }
