@@ -26,6 +26,7 @@
 16. A scaled run warns of exactly the columns that are constant or barely vary.
 17. A row's score follows from the report alone, apart from rounding: its log odds are the bias, plus
     each weight times its own column's number, scaled by any reported mean and deviation.
+18. A sweep's test loss is what `score` gives with that run's weights.
 
 ## Other rules
 - The weights and the bias start at zero, and every worker begins by reading version 0.

@@ -141,7 +141,8 @@ A baseline's pass is one step, and another run's is up to one for each worker, s
 
 The options, the table and the test file are checked before any run. A run that overflows, in
 training or on the test file, has just its first three cells filled. Standard error names it, the
-other runs go on, and the sweep exits with 1.
+other runs go on, and the sweep exits with 1. The test file is read once and its numbers stay in memory,
+so a million rows of 20 features take about 350 MB.
 
 ## What's proved
 

@@ -322,9 +322,13 @@ fn scaled_features_at(reader: csv.Reader, columns: [Int], scales: [Scale]) -> Li
     }
   }
 
-  List.filled_by(columns.size, at => {
-    if scales[at] is :constant { 0.0 } else { scales[at].apply(number_at(reader, columns[at])) }
-  })
+  // A sweep keeps every row of its test file, so the list is made with no room to spare.
+  var features = List.filled(columns.size, 0.0)
+  for at, scale in scales {
+    if scale is not :constant { features[at] = scale.apply(number_at(reader, columns[at])) }
+  }
+
+  features
 }
 
 fn number_at(reader: csv.Reader, column: Int) -> F64 {

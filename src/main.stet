@@ -3,7 +3,7 @@ import cli
 import csv
 import error
 import io
-import ./dataset { Dataset }
+import ./dataset { Dataset, Row }
 import ./history { History }
 import ./keeper { Bound, Step }
 import ./lists { Bounds, Counts, Steps }
@@ -115,6 +115,11 @@ fn load(table: Path, label: Str?, is_scaled: Bool) -> Dataset {
 
   read = dataset.read_labeled(io.read_text(table), label)
   if is_scaled { dataset.scaled(read) } else { read }
+}
+
+fn load_test_rows(file: Path, loaded: Dataset) -> List<Row> {
+  text = io.read_text(file)
+  sweep.read_test_rows(loaded, text) catch e { fail error.other("in the test file: {e}") }
 }
 
 fn check_workers(workers: Count, loaded: Dataset) {
@@ -250,7 +255,7 @@ fn run_sweep(table: Path, options: Sweep) {
   claim before io.with_stdout(_) {
     dataset.read_labeled returned _
       and (every workers in options.workers.items { check_workers(workers, _) returned _ })
-      and (options.test_file is none or sweep.check_test_file returned _)
+      and (options.test_file is none or sweep.read_test_rows returned _)
   }
 
   // Every run is on that one table, which is scaled exactly when that was asked for.
@@ -269,11 +274,7 @@ fn run_sweep(table: Path, options: Sweep) {
   study = options.study()
   loaded = load(table, options.label, options.scale)
   for workers in study.worker_counts { check_workers(workers, loaded) }
-  test_text = options.test_file.map(file => io.read_text(file.path()))
-  if test_text is some(text) {
-    sweep.check_test_file(loaded, text) catch e { fail error.other("in the test file: {e}") }
-  }
-
+  test_rows = if options.test_file is some(file) { load_test_rows(file.path(), loaded) } else { [] }
   warn_of_columns(loaded)
 
   // Each line is flushed by itself, so that a long sweep shows how far it has got.
@@ -281,7 +282,7 @@ fn run_sweep(table: Path, options: Sweep) {
   settings = study.settings()
   var overflowed = 0
   for setting in settings {
-    line = study.line(setting, loaded, test_text) catch sweep.Overflow(e) {
+    line = study.line(setting, loaded, test_rows) catch sweep.Overflow(e) {
       Log.line("stale: {setting}: {e}")
       overflowed += 1
       setting.empty_line()

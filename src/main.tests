@@ -602,6 +602,28 @@ test "nor does one that overflows on the test file, even in a row with no label"
   })
 }
 
+test "a sweep names a test row by its line in the file, blank lines and all" with scenarios {
+  lines = """
+    8,1,sync,,,,,,,,,
+    8,1,8,,,,,,,,,
+    0.5,1,sync,1,0,0.000000,0,0.000000,0.575939,,,0.650008
+    0.5,1,8,1,0,0.000000,0,0.000000,0.575939,,,0.650008
+
+    """
+  stderr = """
+    stale: step 8, workers 1, bound sync: the numbers overflowed on line 4 of the test file
+    stale: step 8, workers 1, bound 8: the numbers overflowed on line 4 of the test file
+    stale: 2 of 4 runs overflowed
+
+    """
+  with_tool(() => {
+    write_file("t.csv", "x,y\n-1,0\n1,1\n")
+    write_file("s.csv", "x,y\n2,1\n\n1e308,\n-1,1\n")
+    expect run_command("sweep t.csv --step 8,0.5 --workers 1 --passes 1 --test s.csv")
+      == CommandResult { exit_code: 1, stdout: header + lines, stderr }
+  })
+}
+
 // Copies a run's cells from `accepted` to `unused_rows`, and then its two losses, out of what
 // `train --simulate` and `score` print.
 fn copied_by_hand(options: Str) -> List<Text> {

@@ -1,7 +1,8 @@
 // Scores a second table with a run's final weights.
 import math
+import parallel
 import system
-import ./dataset
+import ./dataset { Row }
 import ./logistic
 import ./model { Model }
 
@@ -13,6 +14,8 @@ pub TooLarge is Shown {
 }
 
 fn Score.prediction(self) -> Bool { @margin >= 0.0 }
+
+fn Score.loss(self) -> F64? { logistic.loss(@margin, try @label) }
 
 // The margin is the bias, plus each weight times this row's number in the column of the same name.
 spec fn is_margin_of(model: Model, text: Str, row: Int, margin: F64) -> Bool {
@@ -47,13 +50,22 @@ pub fn score(model: Model, text: Str) -> List<Score> {
   dataset.each_row(text, model.weights.keys(), scales, model.label, (number, row) => {
     invariant scores.size + 1 == number
 
-    margin = logistic.margin(weights, row.features)
-    if not margin.is_finite() { fail TooLarge { line: row.line } }
     prove identical(weights[..row.features.size], model.weights.values())
-    scores.push(Score { margin, label: row.label })
+    scores.push(score_row(weights, row))
   })
 
   scores
+}
+
+// The same for rows that have been read already. If any are too large, it fails for the first.
+pub fn score_rows(weights: [F64], rows: [Row]) -> List<Score> {
+  parallel.map(rows, row => score_row(weights, row))
+}
+
+fn score_row(weights: [F64], row: Row) -> Score {
+  margin = logistic.margin(weights, row.features)
+  if not margin.is_finite() { fail TooLarge { line: row.line } }
+  Score { margin, label: row.label }
 }
 
 pub fn to_csv(scores: [Score]) -> Text {
@@ -70,16 +82,17 @@ pub fn to_csv(scores: [Score]) -> Text {
 pub fn mean_loss(scores: [Score]) -> F64? {
   claim (result is none) == every scored in scores { scored.label is none }
 
-  var labeled = 0, loss = 0.0
-  for scored in scores {
-    label = scored.label else continue
+  losses = parallel.map(scores, scored => scored.loss())
+  var labeled = 0, mean = 0.0
+  for known in losses {
+    loss = known else continue
     labeled += 1
 
     // This is a running mean, since the total could overflow.
-    loss += (logistic.loss(scored.margin, label) - loss) / F64(labeled)
+    mean += (loss - mean) / F64(labeled)
   }
 
-  if labeled == 0 { none } else { loss }
+  if labeled == 0 { none } else { mean }
 }
 
 // Says how well the known labels were predicted, or returns none if there aren't any.

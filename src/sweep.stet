@@ -1,9 +1,8 @@
 // Makes a simulated run for each combination of settings, and sums each up in a line of CSV.
-import ./dataset { Dataset }
+import ./dataset { Dataset, Row }
 import ./history { Simulated }
 import ./keeper { Bound, Step }
 import ./ledger { Ledger }
-import ./model { Model }
 import ./report
 import ./schedule { Time }
 import ./scoring
@@ -106,16 +105,17 @@ fn baseline(plan: Plan) -> Plan {
   Plan { ..plan, workers: 1, extra_delays: Map.of_pairs([(0, longest)]) }
 }
 
-// Fails if `score` couldn't read the test file. An overflow is left for each run to report.
-pub fn check_test_file(table: Dataset, test_text: Str) {
-  dataset.each_row(test_text, table.feature_names, table.scales, table.label, (_, _) => {})
+// Reads the test file as `score` would, with the model of any run on this table. An overflow is
+// left for each run to report.
+pub fn read_test_rows(table: Dataset, text: Str) -> List<Row> {
+  var rows = List<Row>()
+  dataset.each_row(text, table.feature_names, table.scales, table.label, (_, row) => rows.push(row))
+  rows
 }
 
 // Makes the setting's run, and returns its line.
-pub fn Study.line(self, setting: Setting, table: Dataset, test_text: Str?) -> Text uses nothing {
-  proved require dataset.are_distinct(table.feature_names)
-
-  figures = @measure(setting, table, test_text)
+pub fn Study.line(self, setting: Setting, table: Dataset, test_rows: [Row]) -> Text uses nothing {
+  figures = @measure(setting, table, test_rows)
   cells: List<Text> = [
     "{figures.accepted}",
     "{figures.rejected}",
@@ -141,9 +141,7 @@ fn Setting.bound_name(self) -> Text {
   if @bound is some(bound) { "{bound}" } else { "sync" }
 }
 
-fn Study.measure(self, setting: Setting, table: Dataset, test_text: Str?) -> Figures {
-  proved require dataset.are_distinct(table.feature_names)
-
+fn Study.measure(self, setting: Setting, table: Dataset, test_rows: [Row]) -> Figures {
   // The figures are those of one simulated run, on the whole table.
   claim history.record_simulated.calls.size <= 1
   claim before history.record_simulated(examples, plan) {
@@ -169,7 +167,6 @@ fn Study.measure(self, setting: Setting, table: Dataset, test_text: Str?) -> Fig
     fail Overflow.in_training(e)
   }
 
-  trained = Model(table, run.history.final_parameters().weights)
   Figures {
     accepted: run.history.ledger.total.accepted,
     rejected: run.history.ledger.total.rejected,
@@ -178,12 +175,12 @@ fn Study.measure(self, setting: Setting, table: Dataset, test_text: Str?) -> Fig
     time: run.pass_ends[@passes - 1],
     loss: run.history.losses[@passes - 1],
     reached: if @target is some(target) { first_reached(run, target) } else { none },
-    test_loss: if test_text is some(text) { test_loss(trained, text) } else { none },
+    test_loss: test_loss(run.history.final_parameters().weights, test_rows),
   }
 }
 
-fn test_loss(trained: Model, text: Str) -> F64? {
-  scores = scoring.score(trained, text) catch scoring.TooLarge { line } {
+fn test_loss(weights: [F64], rows: [Row]) -> F64? {
+  scores = scoring.score_rows(weights, rows) catch scoring.TooLarge { line } {
     fail Overflow.in_test_file(line)
   }
 

@@ -1,4 +1,5 @@
 import ./logistic { Example }
+import ./model { Model }
 
 const table = Dataset {
   label: "y",
@@ -9,7 +10,7 @@ const table = Dataset {
 fn study(passes: Count) -> Study { Study { steps: [], worker_counts: [], bounds: [], passes } }
 
 fn cells(of: Study, setting: Setting) -> List<Text> {
-  of.line(setting, table, none).trim().split(',').map(cell => "{cell}")
+  of.line(setting, table, []).trim().split(',').map(cell => "{cell}")
 }
 
 test "the runs go by step, workers and bound, as given, with each baseline first" {
@@ -47,4 +48,48 @@ test "the target is compared with the loss before it's rounded" {
   loss = history.record_simulated(table.examples, timed.plan(setting)).history.losses[1]
   (target, expected) = each((loss, "2 2.000000"), (F64.from_bits(loss.bits() - 1), "3 3.000000"))
   expect cells(Study { ..timed, target }, setting)[9..11].join(" ") == expected
+}
+
+// A row is huge if its number is the least or the greatest, and that overflows at a large step.
+data TestRow { x: i8, label: Bool?, is_after_blank: Bool }
+
+fn test_file(rows: [TestRow]) -> Text {
+  var text = "y,note,x\n"
+  for row in rows {
+    if row.is_after_blank { text.add(" \n") }
+    exponent = if row.x is -128 | 127 { 306 } else { -1 }
+    text.add("{row.label.map(label => "{Int(label)}") else ""},n/a,{row.x}e{exponent}\n")
+  }
+
+  text
+}
+
+test "a run's test loss is what score gives, to the last digit, or it overflows on the same line" (
+  rows: List<TestRow>,
+  is_scaled: Bool,
+) {
+  setting = Setting { step: each(0.5, 30.0), workers: 2, bound: 8 }
+  used = if is_scaled { dataset.scaled(table) } else { table }
+  text = test_file(rows)
+  test_rows = read_test_rows(used, text)
+
+  run = history.record_simulated(used.examples, study(3).plan(setting))
+  trained = Model(used, run.history.final_parameters().weights)
+  scores = scoring.score(trained, text) catch scoring.TooLarge { line } {
+    expect study(3).measure(setting, used, test_rows) fails Overflow.in_test_file(found)
+      and found == line
+    return
+  }
+
+  expect study(3).measure(setting, used, test_rows).test_loss == scoring.mean_loss(scores)
+}
+
+test "the first row that overflows is the one that's named, however many rows there are" {
+  rows = List.filled_by(20_000, at => Row {
+    line: at + 2,
+    features: [if at < 4_999 { 1.0 } else { 1e308 }],
+    label: none,
+  })
+
+  expect test_loss([2.0, 0.0], rows) fails Overflow.in_test_file(5_001)
 }
