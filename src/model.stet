@@ -62,13 +62,13 @@ pub UnknownKey is Shown {
 }
 
 pub fn Model.decode(saved: [u8]) -> Model {
-  json.decode_strict<Model>(saved) catch e {
+  json.decode_saved<Model>(saved) catch e {
     if unknown_key(saved) is some(key) { fail UnknownKey { key } }
     fail e
   }
 }
 
-// The strict reader refuses every unknown key, but its message often leaves the name out.
+// The library refuses every unknown key, but its message leaves the name out.
 fn unknown_key(saved: [u8]) -> Text? {
   doc = json.parse(saved) catch _ { return none }
   if key_outside(doc.root(), ["label", "weights", "bias", "scales"]) is some(key) { return key }
