@@ -204,7 +204,7 @@ the exit codes.
 These stop at the rows' cells. The headings, the layout, the version and loss columns and the
 printed weights are only tested.
 
-**The warning:**
+**The warning about shut-out workers:**
 - A run that gets as far as a report warns exactly when some worker had no gradient accepted. It
   does so once, before it saves the model or prints the report.
 - The warning counts just those workers, out of all of them, and the rows in the shards that they
@@ -230,6 +230,9 @@ Putting those four counts into words is only tested.
 - The model has those scales, each under its feature's name. Without `--scale` it has none.
 - A column is constant exactly when all its numbers are equal once they're read, to about 16 digits.
   It then counts as 0, in training and in every row that's scored.
+- Before any run, a scaled `train` or `sweep` warns of each feature whose own column was found to be
+  constant or to barely vary, once, by name, in the table's order, and of no other. It's found to be
+  constant exactly when it is. Finding that one barely varies is only tested, and so is the wording.
 
 The arithmetic is only tested: that a scale has its column's mean and deviation, at any size, and that
 applying it subtracts the one and divides by the other. So are that `--test` uses the training table's

@@ -106,7 +106,7 @@ pub fn read_labeled(text: Str, label_name: Str?) -> Dataset {
     }
   }
 
-  claim if succeeds { result.scales is none }
+  claim if succeeds { result.scales is none and result.doubts.is_empty() }
 
   // Each column but the label's is one feature.
   claim if succeeds {
@@ -166,6 +166,11 @@ pub fn scaled(take table: Dataset) -> Dataset {
       }
     }
 
+  // So is each doubt.
+  claim result.doubts.size == (old table).feature_names.size and every at, doubt in result.doubts {
+    if measure_column((old table).examples, at) returns measured { doubt == measured.doubt }
+  }
+
   // The names and the rows stay as they were, but for each number, which gets its column's scale.
   claim result.label == (old table).label
     and identical(result.feature_names, (old table).feature_names)
@@ -191,6 +196,13 @@ fn measure_column(examples: [Example], at: Int) -> Measured {
     and every row, example in examples {
       example.features.get(at) is some(number) and identical(column[row], number)
     }
+
+  // The doubt is about those same numbers, and that scale.
+  claim last scaling.measure(column) returned measured
+    and last scaling.doubt_about(checked, scale) returned doubt
+    and identical(checked, column)
+    and identical(scale, measured)
+    and result.doubt == doubt
 
   numbers = examples.map(example => example.features[at])
   scale = scaling.measure(numbers)

@@ -130,12 +130,23 @@ fn check_workers(workers: Count, loaded: Dataset) {
 }
 
 fn warn_of_columns(loaded: Dataset) {
+  // Each feature that has a doubt gets one warning, in order, with its own name and that doubt.
+  spec doubted = range_list(0, loaded.doubts.size).filter(at => loaded.doubts[at] is not none)
+  claim warn_of_column.calls.size == doubted.size
+  claim before warn_of_column(name, doubt) {
+    doubted.get(warn_of_column.calls.size) is some(at)
+      and loaded.feature_names.get(at) == name
+      and loaded.doubts[at] == doubt
+  }
+
   for at, doubt in loaded.doubts {
     if doubt is some(found) { warn_of_column(loaded.feature_names[at], found) }
   }
 }
 
 fn warn_of_column(name: Str, doubt: Doubt) {
+  claim Log.line.calls.size == 1
+
   Log.line("stale: warning: column {name} {doubt.message}")
 }
 
@@ -176,6 +187,14 @@ spec fn has_warned() -> Bool {
   }
 }
 
+// The loaded table's columns have been warned of, once.
+spec fn has_warned_of_columns() -> Bool {
+  warn_of_columns.calls.size == 1
+    and last load returned loaded
+    and last warn_of_columns(warned) returned _
+    and identical(warned, loaded)
+}
+
 fn train(table: Path, options: Train) {
   // The model is made of the run's final weights, and the names in the table that it trained on.
   claim before Model.new(named, weights) {
@@ -187,6 +206,8 @@ fn train(table: Path, options: Train) {
   }
 
   claim before load(_, _, is_scaled) { is_scaled == options.scale }
+  claim before record(_, _) { has_warned_of_columns() }
+  claim warn_of_columns.calls.size <= 1
 
   // The report is of that run and that model.
   claim before report.render(run, shown) {
@@ -261,6 +282,8 @@ fn run_sweep(table: Path, options: Sweep) {
   // Every run is on that one table, which is scaled exactly when that was asked for.
   claim before load(_, _, is_scaled) { is_scaled == options.scale }
   claim before Study.line(_, _, used, _) { last load returned loaded and identical(used, loaded) }
+  claim before Study.line(_, _, _, _) { has_warned_of_columns() }
+  claim warn_of_columns.calls.size <= 1
 
   // The files are read and parsed before the first run, and never again.
   claim before io.read_text(_, _) { Study.line never called }

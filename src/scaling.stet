@@ -47,6 +47,9 @@ pub fn Spread.deviation_in_own_units(self) -> F64 { min(@deviation * @unit, F64.
 
 // The numbers have to be finite, and `scale` has to be theirs.
 pub fn doubt_about(column: [F64], scale: Scale) -> Doubt? {
+  // A column is said to be ignored exactly when it is.
+  claim (result == :constant) == (scale is :constant)
+
   if scale is :constant { return :constant }
 
   low = try column.min()
