@@ -188,12 +188,16 @@ Which workers send the last gradients, and the time that's noted for each pass, 
   worker, whose round is the longest of those that it stands for.
 - Its accepted and rejected gradients add up to the run's workers × passes.
 - The search for the target finds the first pass that meets it, and that pass's time, if there is one.
-- No output is printed until the table, each count of workers and the test file have been through
-  their checks. It writes no file, and it fails if any run overflowed.
+- No CSV is printed until the table, each count of workers and the test file have been through their
+  checks. It writes no file, and it fails if any run overflowed.
+- No file is read or parsed once the runs have begun.
+- A run's test loss comes from every row of the test file. A row's log odds are the run's final bias,
+  plus each final weight times the number in its own column, scaled by any scale of the training
+  table's. The mean is taken by the function that `score` uses.
 
 What those checks refuse is only tested. So are that every combination gets a line, the order of the
-lines, putting the figures into their cells, the mean staleness, the unused rows, the test loss and
-the exit codes.
+lines, putting the figures into their cells, the mean staleness, the unused rows, the test file's
+labels, which of its rows overflows, and the exit codes.
 
 **The report:**
 - Every gradient that the keeper was given is counted once, with its worker and the keeper's verdict.
@@ -202,7 +206,7 @@ the exit codes.
 - Every worker has a row. So does every staleness that occurred, once, from the lowest up.
 
 These stop at the rows' cells. The headings, the layout, the version and loss columns and the
-printed weights are only tested.
+printed weights, means and deviations are only tested.
 
 **The warning about shut-out workers:**
 - A run that gets as far as a report warns exactly when some worker had no gradient accepted. It
@@ -235,8 +239,8 @@ Putting those four counts into words is only tested.
   constant exactly when it is. Finding that one barely varies is only tested, and so is the wording.
 
 The arithmetic is only tested: that a scale has its column's mean and deviation, at any size, and that
-applying it subtracts the one and divides by the other. So are that `--test` uses the training table's
-scales, and that a second file isn't refused for what it has in a constant column.
+applying it subtracts the one and divides by the other. So is that a second file isn't refused for what it
+has in a constant column.
 
 **Where all of these stop.** The proofs rely on what Stet's libraries claim, and are about calls that
 return. Those about tables cover only the ones that are accepted. A table's rows are what the CSV
@@ -256,6 +260,9 @@ Besides what's named above:
   simulated run's losses, and that scoring the training table gives a scaled run's last loss. Both are
   tried on generated tables, in units from 5e-324 to 1e306. A script compares a large sweep with one
   on the table scaled by hand.
+- That a row's score follows from the report alone, and that a sweep's test loss is `score`'s to the last
+  digit, both on generated tables. A script checks a sweep's time and memory with a large test file.
+- That a model with an unknown key is refused, and the key named, and that a repeated option is refused.
 - Which tables are refused, including those with a gap in their one column, and the line numbers in
   messages. That adding blank lines leaves a table's rows as they were.
 - Opening the files, printing the summary, and printing log odds as a probability and a prediction.

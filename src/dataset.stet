@@ -79,7 +79,7 @@ pub spec fn has_features(text: Str, row: Int, names: [Text], features: [F64]) ->
     and every at, name in names { has_number(text, row, name, features[at]) }
 }
 
-spec fn has_scaled_features(
+pub spec fn has_scaled_features(
   text: Str,
   row: Int,
   names: [Text],

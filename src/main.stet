@@ -285,6 +285,19 @@ fn run_sweep(table: Path, options: Sweep) {
   claim before Study.line(_, _, _, _) { has_warned_of_columns() }
   claim warn_of_columns.calls.size <= 1
 
+  // Every run is scored on the test file's rows, which were read with that table's names and
+  // scales.
+  claim before scoring.score_rows(_, rows) {
+    if options.test_file is none {
+      rows.is_empty()
+    } else {
+      last load returned loaded
+        and last sweep.read_test_rows(used, _) returned read
+        and identical(used, loaded)
+        and identical(rows, read)
+    }
+  }
+
   // The files are read and parsed before the first run, and never again.
   claim before io.read_text(_, _) { Study.line never called }
   claim before csv.Reader.next(_) { Study.line never called }

@@ -59,6 +59,16 @@ pub fn score(model: Model, text: Str) -> List<Score> {
 
 // The same for rows that have been read already. If any are too large, it fails for the first.
 pub fn score_rows(weights: [F64], rows: [Row]) -> List<Score> {
+  // A row of the wrong size would panic.
+  claim if succeeds and (every row in rows { weights.size == row.features.size + 1 }) {
+    result.size == rows.size and every at, row in rows {
+      identical(
+        result[at].margin,
+        math.dot(weights[..row.features.size], row.features) + weights[row.features.size],
+      ) and result[at].label == row.label
+    }
+  }
+
   parallel.map(rows, row => score_row(weights, row))
 }
 

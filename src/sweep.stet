@@ -108,8 +108,25 @@ fn baseline(plan: Plan) -> Plan {
 // Reads the test file as `score` would, with the model of any run on this table. An overflow is
 // left for each run to report.
 pub fn read_test_rows(table: Dataset, text: Str) -> List<Row> {
+  // Every row is kept, with each feature from its own column, scaled by any scale that the table
+  // has.
+  claim if succeeds {
+    result.size == dataset.cells_in(text).size - 1 and every at, row in result {
+      match table.scales {
+        some(scales) =>
+          dataset.has_scaled_features(text, at + 1, table.feature_names, scales, row.features)
+        none => dataset.has_features(text, at + 1, table.feature_names, row.features)
+      }
+    }
+  }
+
   var rows = List<Row>()
-  dataset.each_row(text, table.feature_names, table.scales, table.label, (_, row) => rows.push(row))
+  dataset.each_row(text, table.feature_names, table.scales, table.label, (number, row) => {
+    invariant rows.size + 1 == number
+
+    rows.push(row)
+  })
+
   rows
 }
 
@@ -155,6 +172,21 @@ fn Study.measure(self, setting: Setting, table: Dataset, test_rows: [Row]) -> Fi
       and run.pass_ends.last() == result.time
       and run.history.losses.last() is some(loss)
       and identical(result.loss, loss)
+  }
+
+  // The test loss is `score`'s mean loss, over all the test rows, with that run's final weights.
+  claim before scoring.score_rows(weights, rows) {
+    identical(rows, test_rows)
+      and last history.record_simulated returned run
+      and run.history.ledger.passes.last() is some(pass)
+      and identical(weights, pass.parameters.weights)
+  }
+
+  claim if succeeds {
+    last scoring.score_rows returned scores
+      and last scoring.mean_loss(scored) returned loss
+      and identical(scored, scores)
+      and identical(result.test_loss, loss)
   }
 
   // No gradient is lost or counted twice.
