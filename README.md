@@ -28,7 +28,7 @@ you pass `--simulate`.
 | `--delay TIME` | 0s | how long every worker holds a gradient before sending it |
 | `--slow WORKER=TIME` | | how much longer one worker holds it. Workers count from 1. Repeat it for others |
 | `--simulate` | | run on a simulated clock |
-| `--out MODEL` | | save the final weights, as JSON |
+| `--out MODEL` | | save the final weights, as JSON. It never overwrites the table, and leaves either the old model or the new one |
 
 Use `--delay` with `--slow` on a small table, or the fast workers will do the whole run while the slow
 one holds its first gradient. N equal workers have a staleness of about N - 1, so a lower bound can
@@ -90,7 +90,8 @@ the rows in those workers' shards. The report, the model and the exit code are a
 columns. If any rows have labels, it prints the accuracy and the loss of just those, on standard
 error. A label cell that's empty or only spaces means that the label isn't known, and its row is
 scored like any other. `train` needs every label. `score` refuses a model that has a key that it doesn't
-know, at any depth, and names the key. A feature may have any name.
+know, at any depth, and names the key. A feature may have any name, so a scale for a feature that has
+no weight is ignored.
 
 All commands refuse a table that repeats a column's name, or has a space outside a cell's quotes, as
 in `"a", "b"`. They also refuse a first row of only numbers, since it can't be told from a missing header.
