@@ -3,6 +3,7 @@ import unicode
 import server/scenarios {
   CommandResult, check_all_or_nothing, read_file, run_command, start_command, write_file,
 }
+import ./printed { Report, csv_cells, float, integer, loss_in_summary, parse_report, words }
 
 fn with_tool(scene: fn()) {
   table = "x,z,y\n1,0,1\n2,1,1\n-1,0,0\n-2,3,1\n"
@@ -626,24 +627,19 @@ test "a sweep names a test row by its line in the file, blank lines and all" wit
 
 // Copies a run's cells from `accepted` to `unused_rows`, and then its two losses, out of what
 // `train --simulate` and `score` print.
-fn copied_by_hand(options: Str) -> List<Text> {
+fn cells_from_train_and_score(options: Str) -> List<Text> {
   trained = run_command("train t.csv --simulate --out model.json {options}")
-  tables = trained.stdout.split_text("\n\n").map(table => table.lines()[1..].map(words))
-  total = tables[1][tables[1].size - 1]
-  staleness = tables[1][..tables[1].size - 1].sum(row => number(row[0]) * number(row[1]))
-  scored = words(run_command("score model.json held.csv").stderr)
+  report = parse_report(trained.stdout)
+  staleness = report.stalenesses.sum(row => integer(row[0]) * integer(row[1]))
   [
-    total[1],
-    total[2],
-    (F64(staleness) / F64(number(total[1]))).to_fixed(6),
+    report.total[1],
+    report.total[2],
+    (F64(staleness) / float(report.total[1])).to_fixed(6),
     if trained.stderr.cut_text(" so ").1 is some(rest) { words(rest)[0] } else { "0" },
-    tables[0][tables[0].size - 1][4],
-    scored[scored.size - 1],
+    report.losses()[report.passes.size - 1],
+    loss_in_summary(run_command("score model.json held.csv").stderr),
   ]
 }
-
-fn words(text: Str) -> List<Text> { text.words().map(word => "{word}") }
-fn number(text: Str) -> Int { text.to_int() else panic("{text} isn't a number") }
 
 type Workers = Int where 1 <= it <= 7
 type Few = Int where 0 <= it <= 4
@@ -667,21 +663,21 @@ test "each line of a sweep is what train and score give for that run alone" (
     lines = swept.stdout.lines()[1..]
     expect swept.exit_code == 0 and swept.stderr == "" and lines.size == 12
     for line in lines {
-      cells = line.split(',').map(cell => "{cell}")
+      cells = csv_cells(line)
       own = if cells[2] == "sync" {
         "--workers 1"
       } else {
         "--workers {cells[1]} --bound {cells[2]}"
       }
 
-      slowed = if cells[2] != "sync" and slow <= number(cells[1]) {
+      slowed = if cells[2] != "sync" and slow <= integer(cells[1]) {
         " --slow {slow}={extra}ms"
       } else {
         ""
       }
 
       expect cells[3..7] + [cells[8], cells[11]]
-        == copied_by_hand("--step {cells[0]} {own} {shared_options}{slowed}")
+        == cells_from_train_and_score("--step {cells[0]} {own} {shared_options}{slowed}")
     }
   })
 }
@@ -723,11 +719,10 @@ test "a scaled run's model scores a second file in the table's own units" with s
 }
 
 // The report of a run on a table that was scaled by hand, with these cells after its weights.
-fn with_scales(report: Str, cells: [Str]) -> Text {
-  (counts, weights) = report.cut_text("feature")
-  rows = ("feature" + (weights else panic("there are no weights"))).lines().map(words)
-  added = ["mean deviation"] + cells + [""]
-  counts + unicode.format_table(List.filled_by(rows.size, at => rows[at] + words(added[at])), [])
+fn with_scales(report: Report, cells: [Str]) -> Text {
+  var rows = [words("feature weight mean deviation")] + report.weights
+  for at, added in cells { rows[at + 1].append(words(added)) }
+  report.counts + unicode.format_table(rows, [])
 }
 
 // The means are 40 and 3000, and the deviations are 10 and 2000. No shard has the same.
@@ -744,7 +739,7 @@ test "a scaled run prints what a run on the table scaled by hand does" with scen
     plain = run_command("train hand.csv {options}{clock}")
     expect plain.exit_code == 0
     expect scaled == CommandResult {
-      stdout: with_scales(plain.stdout, ["40 10", "", "3000 2000"]),
+      stdout: with_scales(parse_report(plain.stdout), ["40 10", "", "3000 2000"]),
       stderr: ignored("rate") + plain.stderr,
     }
   })
@@ -759,7 +754,7 @@ test "a table of one row, or of labels alone, can be scaled" with scenarios {
     scaled = run_command("train own.csv --workers 1 --scale --out own.json")
     plain = run_command("train hand.csv --workers 1 --out hand.json")
     expect plain.exit_code == 0 and plain.stderr == ""
-    expect scaled == CommandResult { stdout: with_scales(plain.stdout, [""]), stderr }
+    expect scaled == CommandResult { stdout: with_scales(parse_report(plain.stdout), []), stderr }
     expect run_command("score own.json own.csv") == run_command("score hand.json hand.csv")
   })
 }
@@ -895,14 +890,6 @@ fn table_in(units: [Units; 2], rows: Sample) -> Text {
   text
 }
 
-fn losses_in(report: Str) -> List<F64> {
-  report.cut_text("\n\n").0.lines()[1..].map(line => last_number(line))
-}
-
-fn last_number(line: Str) -> F64 {
-  line.trim().cut_last(' ').1?.to_float() else panic("{line} doesn't end with a number")
-}
-
 // Two losses that differ only by rounding can still be printed with different last digits.
 const last_digit = 1.5e-6
 
@@ -916,10 +903,12 @@ test "a column's units don't change the losses of a scaled, simulated run" (
   with_tool(() => {
     write_file("plain.csv", table_in([:plain, :plain], rows))
     write_file("other.csv", table_in(units, rows))
-    expected = losses_in(run_command("train plain.csv {options}").stdout)
-    found = losses_in(run_command("train other.csv {options}").stdout)
+    expected = parse_report(run_command("train plain.csv {options}").stdout).losses()
+    found = parse_report(run_command("train other.csv {options}").stdout).losses()
     expect found.size == 4
-    for pass, loss in found { expect loss.is_near(expected[pass], last_digit) }
+    for pass, loss in found {
+      expect float(loss).is_near(float(expected[pass]), last_digit)
+    }
   })
 }
 
@@ -933,8 +922,9 @@ test "scoring the table with a scaled run's model gives the loss of its last pas
   clock = if is_simulated { " --simulate" } else { "" }
   with_tool(() => {
     write_file("t.csv", table_in(units, rows))
-    losses = losses_in(run_command("train t.csv {options}{clock}").stdout)
-    expect last_number(run_command("score m.json t.csv").stderr).is_near(losses[3], last_digit)
+    losses = parse_report(run_command("train t.csv {options}{clock}").stdout).losses()
+    scored = loss_in_summary(run_command("score m.json t.csv").stderr)
+    expect float(scored).is_near(float(losses[3]), last_digit)
   })
 }
 
@@ -1091,15 +1081,11 @@ test "a scaled run reports each column's mean and deviation" with scenarios {
   })
 }
 
-fn float(text: Str) -> F64 { text.to_float() else panic("{text} isn't a finite number") }
-
 // Works out a row's log odds from a report, and how far off the report's rounding could put them.
-fn odds_by_hand(report: Str, numbers: Map<Text, F64>) -> (F64, F64) {
+fn odds_by_hand(report: Report, numbers: Map<Text, F64>) -> (F64, F64) {
   var odds = 0.0, slack = 0.0
-  for line in report.cut_text("\nfeature").1?.lines() else panic("there are no weights") {
-    expect not line.ends_with(" ")
-    match words(line) {
-      ["weight", ..] => {}
+  for row in report.weights {
+    match row {
       ["(bias)", bias] => odds += float(bias)
       [name, weight] => odds += float(weight) * numbers[name]
       [name, weight, printed_mean, printed_deviation] => {
@@ -1119,7 +1105,7 @@ fn odds_by_hand(report: Str, numbers: Map<Text, F64>) -> (F64, F64) {
         slack += float(weight).abs()
           * (gap_at(mean) / deviation + gap_at(deviation) / deviation * scaled.abs())
       }
-      else => panic("{line} isn't a row of weights")
+      else => panic("{row} isn't a row of weights")
     }
   }
 
@@ -1139,14 +1125,15 @@ test "a row's score follows from the report alone" (
   with_tool(() => {
     write_file("t.csv", table_in(used, rows))
     write_file("s.csv", second)
-    report = run_command("train t.csv --workers 1 --passes 2 --out m.json{options}").stdout
+    trained = run_command("train t.csv --workers 1 --passes 2 --out m.json{options}")
+    report = parse_report(trained.stdout)
     scores = run_command("score m.json s.csv").stdout.lines()
     expect scores.size == others.size + 1
     for at, line in second.lines()[1..] {
-      cells = line.split(',').map(cell => float(cell))
+      cells = csv_cells(line).map(cell => float(cell))
       (odds, slack) = odds_by_hand(report, Map.of_pairs([("a", cells[0]), ("b", cells[1])]))
-      printed = scores[at + 1].split(',').map(cell => float(cell))[1]
-      expect (printed - 1.0 / (1.0 + (-odds).exp())).abs() <= last_digit + slack
+      probability = float(csv_cells(scores[at + 1])[1])
+      expect (probability - 1.0 / (1.0 + (-odds).exp())).abs() <= last_digit + slack
     }
   })
 }

@@ -1,5 +1,6 @@
 import ./logistic { Example }
 import ./model { Model }
+import ./printed { csv_cells }
 
 const table = Dataset {
   label: "y",
@@ -9,9 +10,7 @@ const table = Dataset {
 
 fn study(passes: Count) -> Study { Study { steps: [], worker_counts: [], bounds: [], passes } }
 
-fn cells(of: Study, setting: Setting) -> List<Text> {
-  of.line(setting, table, []).trim().split(',').map(cell => "{cell}")
-}
+fn cells(of: Study, setting: Setting) -> List<Text> { csv_cells(of.line(setting, table, [])) }
 
 test "the runs go by step, workers and bound, as given, with each baseline first" {
   given = Study { steps: [2.0, 0.5], worker_counts: [3, 1], bounds: [4, 0, 4], passes: 1 }
