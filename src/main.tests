@@ -5,14 +5,18 @@ import server/scenarios {
 }
 import ./printed { Report, csv_cells, float, integer, loss_in_summary, parse_report, words }
 
-fn with_tool(scene: fn()) {
+pub fn with_tool(scene: fn()) {
   table = "x,z,y\n1,0,1\n2,1,1\n-1,0,0\n-2,3,1\n"
   scenarios.run(main, autostart: false, files: [("table.csv", table)], scene)
 }
 
-fn failure(message: Str) -> CommandResult {
+pub fn failure(message: Str) -> CommandResult {
   CommandResult { exit_code: 1, stderr: "stale: {message}\n" }
 }
+
+pub const sweep_header = "step,workers,bound,accepted,rejected,staleness,unused_rows,seconds,loss,target_pass,target_seconds,test_loss\n"
+
+pub const seven_rows = "a,b,y\n1,0.5,1\n-1,2,0\n2,-1,1\n0.5,1,0\n-2,-0.5,0\n-0.5,-1,1\n1.5,1,0\n"
 
 // At zero weights the errors are -1/2, -1/2, 1/2 and -1/2, so the slopes are -1/4, -1/2 and -1/4.
 test "a run reports its loss, its staleness and its weights" with scenarios {
@@ -83,28 +87,6 @@ test "--slow adds to --delay" with scenarios {
   with_tool(() => {
     result = run_command("train table.csv --workers 2 --passes 2 --delay 1s --slow 2=1500ms")
     expect result.stdout.contains(staleness)
-  })
-}
-
-test "an option that's out of range is refused" with scenarios {
-  option = each(
-    "--workers 0",
-    "--step 0",
-    "--step -1",
-    "--step nan",
-    "--bound -1",
-    "--passes 0",
-    "--delay -1s",
-    "--slow 0=1s",
-    "--slow 5=1s",
-    "--slow 1=-1s",
-    "--slow 1",
-    "--slow 1=1s --slow 1=2s",
-  )
-  with_tool(() => {
-    result = run_command("train table.csv {option}")
-    expect result.exit_code == 2 and result.stdout == ""
-    expect result.stderr.contains(option.cut(' ').0)
   })
 }
 
@@ -351,8 +333,6 @@ test "only score takes an empty label, and neither command takes any other" with
   })
 }
 
-const seven_rows = "a,b,y\n1,0.5,1\n-1,2,0\n2,-1,1\n0.5,1,0\n-2,-0.5,0\n-0.5,-1,1\n1.5,1,0\n"
-
 test "a simulated run takes no time, however long its delays" with scenarios {
   report = """
     pass  accepted  rejected  version      loss
@@ -431,8 +411,6 @@ test "a simulated run prints and saves what a real one does, if there are no tie
   })
 }
 
-const header = "step,workers,bound,accepted,rejected,staleness,unused_rows,seconds,loss,target_pass,target_seconds,test_loss\n"
-
 test "a sweep with no options has a baseline and a run, with train's defaults" with scenarios {
   lines = """
     0.5,4,sync,20,0,0.000000,0,0.000000,0.306077,,,
@@ -441,47 +419,7 @@ test "a sweep with no options has a baseline and a run, with train's defaults" w
     """
   with_tool(() => {
     write_file("t.csv", seven_rows)
-    expect run_command("sweep t.csv") == CommandResult { stdout: header + lines }
-  })
-}
-
-test "a sweep refuses a bad option before any run" with scenarios {
-  option = each(
-    "--workers 2,0",
-    "--workers 2,,3",
-    "--workers 2,",
-    "--workers=",
-    "--step ,1",
-    "--step 1,nan",
-    "--bound 1,-1",
-    "--bound sync",
-    "--passes 0",
-    "--passes 1,2",
-    "--delay -1s",
-    "--slow 0=1s",
-    "--target 0",
-    "--target -1",
-    "--target nan",
-    "--target inf",
-    "--target 1e999",
-    "--slow 4=1ms --workers 2,3",
-    "--slow 1=1s --slow 1=2s",
-  )
-  with_tool(() => {
-    result = run_command("sweep table.csv {option}")
-    expect result.exit_code == 2 and result.stdout == ""
-    expect result.stderr.contains(option.cut(' ').0.cut('=').0)
-  })
-}
-
-test "a list takes just the items that train takes" with scenarios {
-  name = each("step", "workers", "bound")
-  items = "|0|-0|+2|02|-1|2.|2.0|.5|1e0|1e-999|1e999|inf|0x2|1_0|2s|9223372036854775808"
-  with_tool(() => {
-    for item in items.split('|') {
-      expect run_command("sweep table.csv --passes 1 --{name}=1,{item}").exit_code
-        == run_command("train table.csv --passes 1 --{name}={item} --simulate").exit_code
-    }
+    expect run_command("sweep t.csv") == CommandResult { stdout: sweep_header + lines }
   })
 }
 
@@ -516,7 +454,7 @@ test "a sweep has a line for each run, and says when it met the target" with sce
   with_tool(() => {
     write_file("t.csv", seven_rows)
     expect run_command("sweep t.csv {grid} --passes 4 --delay 10ms --slow 3=25ms --target 0.45")
-      == CommandResult { stdout: header + lines }
+      == CommandResult { stdout: sweep_header + lines }
   })
 }
 
@@ -532,7 +470,7 @@ test "a sweep scores each run on the labeled rows of the test file" with scenari
     write_file("held.csv", "y,id,b,a\n1,p,-1,1\n\n,q,3,3\n0,r,0.5,2\n")
     expect run_command(
       "sweep t.csv --workers 2 --bound 0,1 --passes 3 --delay 1h --slow 2=1h --test held.csv"
-    ) == CommandResult { stdout: header + lines }
+    ) == CommandResult { stdout: sweep_header + lines }
   })
 }
 
@@ -576,7 +514,7 @@ test "a run that overflows doesn't stop the rest of a sweep" with scenarios {
   with_tool(() => {
     write_file("t.csv", "x,y\n1.5e154,1\n")
     expect run_command("sweep t.csv --step 2.5,0.5 --workers 1 --passes 1")
-      == CommandResult { exit_code: 1, stdout: header + lines, stderr }
+      == CommandResult { exit_code: 1, stdout: sweep_header + lines, stderr }
   })
 }
 
@@ -599,7 +537,7 @@ test "nor does one that overflows on the test file, even in a row with no label"
     write_file("t.csv", "x,y\n1,1\n")
     write_file("held.csv", "x,y\n-1,1\n1e308,\n")
     expect run_command("sweep t.csv --step 4,2 --workers 1 --passes 1 --test held.csv")
-      == CommandResult { exit_code: 1, stdout: header + lines, stderr }
+      == CommandResult { exit_code: 1, stdout: sweep_header + lines, stderr }
   })
 }
 
@@ -621,7 +559,7 @@ test "a sweep names a test row by its line in the file, blank lines and all" wit
     write_file("t.csv", "x,y\n-1,0\n1,1\n")
     write_file("s.csv", "x,y\n2,1\n\n1e308,\n-1,1\n")
     expect run_command("sweep t.csv --step 8,0.5 --workers 1 --passes 1 --test s.csv")
-      == CommandResult { exit_code: 1, stdout: header + lines, stderr }
+      == CommandResult { exit_code: 1, stdout: sweep_header + lines, stderr }
   })
 }
 
@@ -712,9 +650,6 @@ test "a scaled run's model scores a second file in the table's own units" with s
       == CommandResult { stdout: report }
     expect run_command("score m.json s.csv")
       == CommandResult { stdout: "row,probability,prediction\n1,0.731059,1\n2,0.880797,1\n" }
-
-    refused = run_command("score m.json s.csv --scale")
-    expect refused.exit_code == 2 and refused.stdout == "" and refused.stderr.contains("--scale")
   })
 }
 
@@ -790,7 +725,7 @@ test "a scaled sweep is the same in any units" with scenarios {
   with_tool(() => {
     write_file("t.csv", table)
     expect run_command("sweep t.csv --scale {options}{label}")
-      == CommandResult { stdout: header + lines }
+      == CommandResult { stdout: sweep_header + lines }
   })
 }
 
@@ -814,7 +749,7 @@ test "a test file is in the table's own units, and a constant column has no effe
     write_file("t.csv", table)
     write_file("s.csv", held)
     expect run_command("sweep t.csv --scale --step 0.5,2 --workers 2 --passes 4 --test s.csv")
-      == CommandResult { stdout: header + lines, stderr }
+      == CommandResult { stdout: sweep_header + lines, stderr }
   })
 }
 
@@ -831,7 +766,7 @@ test "a test row that overflows as it's scaled fails each run, like any overflow
     write_file("held.csv", "x,y\n1e200,1\n")
     expect run_command(command) == CommandResult {
       exit_code: 1,
-      stdout: header + "0.5,1,sync,,,,,,,,,\n0.5,1,8,,,,,,,,,\n",
+      stdout: sweep_header + "0.5,1,sync,,,,,,,,,\n0.5,1,8,,,,,,,,,\n",
       stderr,
     }
 
@@ -946,7 +881,7 @@ test "a scaled run warns of a column that's constant but for its last digit" wit
   with_tool(() => {
     write_file("t.csv", table)
     expect run_command("sweep t.csv --scale --workers 1 --passes 5")
-      == CommandResult { stdout: header + lines, stderr: shaky("rate") }
+      == CommandResult { stdout: sweep_header + lines, stderr: shaky("rate") }
   })
 }
 
@@ -960,7 +895,7 @@ test "a scaled run warns of a column that's constant once it's read" with scenar
   with_tool(() => {
     write_file("t.csv", table)
     expect run_command("sweep t.csv --scale --workers 1 --passes 2")
-      == CommandResult { stdout: header + lines, stderr: ignored("x") + shaky("edge") }
+      == CommandResult { stdout: sweep_header + lines, stderr: ignored("x") + shaky("edge") }
   })
 }
 
@@ -1135,56 +1070,5 @@ test "a row's score follows from the report alone" (
       probability = float(csv_cells(scores[at + 1])[1])
       expect (probability - 1.0 / (1.0 + (-odds).exp())).abs() <= last_digit + slack
     }
-  })
-}
-
-test "an option that takes a value is refused if it's given twice" with scenarios {
-  (command, name, first, second) = each(
-    ("train", "--label", "y", "z"),
-    ("train", "--workers", "1", "2"),
-    ("train", "--step", "1", "2"),
-    ("train", "--bound", "1", "2"),
-    ("train", "--passes", "1", "2"),
-    ("train", "--delay", "1ms", "2ms"),
-    ("train", "--out", "a.json", "b.json"),
-    ("sweep", "--label", "y", "z"),
-    ("sweep", "--workers", "1", "2,3"),
-    ("sweep", "--step", "1", "2,3"),
-    ("sweep", "--bound", "1", "2"),
-    ("sweep", "--passes", "1", "2"),
-    ("sweep", "--delay", "1ms", "2ms"),
-    ("sweep", "--target", "1", "2"),
-    ("sweep", "--test", "table.csv", "gone.csv"),
-  )
-  again = each("{name} {second}", "{name}={first}")
-  with_tool(() => {
-    result = run_command("{command} {name} {first} table.csv {again}")
-    expect result.exit_code == 2 and result.stdout == ""
-    expect result.stderr.contains("{name} was given twice")
-    expect read_file("a.json") is none and read_file("b.json") is none
-  })
-}
-
-test "-o and --out are the same option" with scenarios {
-  with_tool(() => {
-    result = run_command("train table.csv --out a.json -o b.json")
-    expect result.exit_code == 2 and result.stderr.contains("--out was given twice")
-  })
-}
-
-test "--slow, a list's item and a flag can be repeated" with scenarios {
-  lines = """
-    0.5,2,sync,2,0,0.000000,0,0.060000,0.485928,,,
-    0.5,2,8,4,0,0.750000,0,0.030000,0.460022,,,
-    0.5,2,8,4,0,0.750000,0,0.030000,0.460022,,,
-
-    """
-  with_tool(() => {
-    write_file("t.csv", "x,y\n-1,0\n1,1\n")
-    expect run_command("sweep t.csv --workers 2 --bound 8,8 --passes 2 --slow 1=10ms --slow 2=30ms")
-      == CommandResult { stdout: header + lines }
-
-    twice = run_command("train table.csv --scale --simulate --scale --simulate")
-    expect twice.exit_code == 0 and twice == run_command("train table.csv --scale --simulate")
   })
 }
