@@ -3,6 +3,8 @@ import unicode
 import server/scenarios {
   CommandResult, check_all_or_nothing, read_file, run_command, start_command, write_file,
 }
+import ./column_warnings { constant_warning }
+import ./helpers { Few }
 import ./printed { Report, csv_cells, float, integer, loss_in_summary, parse_report, words }
 
 pub fn with_tool(scene: fn()) {
@@ -143,75 +145,6 @@ test "a failed save is reported even if nobody reads the report" with scenarios 
     process.close_output()
     expect process.wait_for_exit(1m) == 1
     expect process.stderr() == "stale: \"gone/model.json\": no such file or folder\n"
-  })
-}
-
-// Worker 2 has 3 of the 5 rows, and its only gradient has a staleness of 1.
-const uneven = "train five.csv --workers 2 --passes 1 --step 1 --slow 2=500ms"
-const five_rows = "x,y\n1,1\n1,1\n1,1\n1,1\n1,1\n"
-const warning = "stale: warning: 1 of 2 workers had every gradient rejected, so 3 of 5 rows were never learned from\n"
-
-test "a run warns of a worker that was shut out, and reports as usual" with scenarios {
-  report = """
-    pass  accepted  rejected  version      loss
-       1         1         1        1  0.313262
-
-    staleness  accepted  rejected
-            0         1         0
-            1         0         1
-        total         1         1
-
-    worker  accepted  rejected
-         1         1         0
-         2         0         1
-
-    feature  weight
-    x        0.5
-    (bias)   0.5
-
-    """
-  with_tool(() => {
-    write_file("five.csv", five_rows)
-    expect run_command("{uneven} --bound 0") == CommandResult { stdout: report, stderr: warning }
-  })
-}
-
-test "there's no warning if every worker had a gradient accepted" with scenarios {
-  report = """
-    pass  accepted  rejected  version      loss
-       1         2         0        2  0.201413
-
-    staleness  accepted  rejected
-            0         1         0
-            1         1         0
-        total         2         0
-
-    worker  accepted  rejected
-         1         1         0
-         2         1         0
-
-    feature  weight
-    x        0.75
-    (bias)   0.75
-
-    """
-  with_tool(() => {
-    write_file("five.csv", five_rows)
-    expect run_command("{uneven} --bound 1") == CommandResult { stdout: report }
-  })
-}
-
-test "the warning comes even if the save fails, or nobody reads the report" with scenarios {
-  (is_saved, is_read, exit_code) = each((false, true, 1), (true, false, 141), (false, false, 1))
-  out = if is_saved { "model.json" } else { "gone/model.json" }
-  complaint = if is_saved { "" } else { "stale: \"{out}\": no such file or folder\n" }
-  with_tool(() => {
-    write_file("five.csv", five_rows)
-    process = start_command("{uneven} --bound 0 --out {out}")
-    if not is_read { process.close_output() }
-    expect process.wait_for_exit(1m) == exit_code
-    expect process.stderr() == warning + complaint
-    expect (read_file(out) is not none) == is_saved
   })
 }
 
@@ -363,38 +296,6 @@ test "a simulated run takes no time, however long its delays" with scenarios {
     )
     expect process.wait_for_exit(1s) == 0
     expect process.stdout() == report and process.stderr() == ""
-  })
-}
-
-test "a simulated run warns of a worker that was shut out" with scenarios {
-  report = """
-    pass  accepted  rejected  version      loss
-       1         2         1        2  0.550547
-       2         2         1        4  0.490756
-
-    staleness  accepted  rejected
-            0         1         0
-            1         3         0
-            2         0         2
-        total         4         2
-
-    worker  accepted  rejected
-         1         2         0
-         2         2         0
-         3         0         2
-
-    feature  weight
-    a        0.13560492295677365
-    b        -0.6588487112507851
-    (bias)   0.010195449761309115
-
-    """
-  with_tool(() => {
-    write_file("t.csv", seven_rows)
-    expect run_command("train t.csv --workers 3 --bound 1 --passes 2 --simulate") == CommandResult {
-      stdout: report,
-      stderr: "stale: warning: 1 of 3 workers had every gradient rejected, so 3 of 7 rows were never learned from\n",
-    }
   })
 }
 
@@ -580,7 +481,6 @@ fn cells_from_train_and_score(options: Str) -> List<Text> {
 }
 
 type Workers = Int where 1 <= it <= 7
-type Few = Int where 0 <= it <= 4
 
 test "each line of a sweep is what train and score give for that run alone" (
   counts: [Workers; 2],
@@ -675,14 +575,14 @@ test "a scaled run prints what a run on the table scaled by hand does" with scen
     expect plain.exit_code == 0
     expect scaled == CommandResult {
       stdout: with_scales(parse_report(plain.stdout), ["40 10", "", "3000 2000"]),
-      stderr: ignored("rate") + plain.stderr,
+      stderr: constant_warning("rate") + plain.stderr,
     }
   })
 }
 
 test "a table of one row, or of labels alone, can be scaled" with scenarios {
   (table, by_hand, stderr) =
-    each(("x,y\n7,1\n", "x,y\n0,1\n", ignored("x")), ("y\n1\n0\n1\n", "y\n1\n0\n1\n", ""))
+    each(("x,y\n7,1\n", "x,y\n0,1\n", constant_warning("x")), ("y\n1\n0\n1\n", "y\n1\n0\n1\n", ""))
   with_tool(() => {
     write_file("own.csv", table)
     write_file("hand.csv", by_hand)
@@ -735,7 +635,7 @@ test "a test file is in the table's own units, and a constant column has no effe
     (
       "age,rate,income,y\n23,0.1,31000,0\n35,0.1,52000,0\n47,0.1,88000,1\n52,0.1,46000,1\n29,0.1,73000,1\n61,0.1,39000,0\n40,0.1,95000,1\n",
       "age,rate,income,y\n70,9,120000,1\n66,-400,20000,1\n",
-      ignored("rate"),
+      constant_warning("rate"),
     ),
   )
   lines = """
@@ -863,117 +763,6 @@ test "scoring the table with a scaled run's model gives the loss of its last pas
   })
 }
 
-fn ignored(name: Str) -> Text {
-  "stale: warning: column {name} is constant, so it's ignored\n"
-}
-
-fn shaky(name: Str) -> Text {
-  "stale: warning: column {name} barely varies, so rounding may decide the scores\n"
-}
-
-test "a scaled run warns of a column that's constant but for its last digit" with scenarios {
-  table = "age,rate,income,y\n23,0.1,31000,0\n35,0.1,52000,0\n47,0.10000000000000002,88000,1\n52,0.1,46000,1\n29,0.1,73000,1\n61,0.1,39000,0\n40,0.1,95000,1\n"
-  lines = """
-    0.5,1,sync,5,0,0.000000,0,0.000000,0.464165,,,
-    0.5,1,8,5,0,0.000000,0,0.000000,0.464165,,,
-
-    """
-  with_tool(() => {
-    write_file("t.csv", table)
-    expect run_command("sweep t.csv --scale --workers 1 --passes 5")
-      == CommandResult { stdout: sweep_header + lines, stderr: shaky("rate") }
-  })
-}
-
-test "a scaled run warns of a column that's constant once it's read" with scenarios {
-  table = "x,edge,y\n1700000000000000001,4000000000000,0\n1700000000000000002,4000000000000,0\n1700000000000000003,4000000000003,1\n1700000000000000004,4000000000003,1\n"
-  lines = """
-    0.5,1,sync,2,0,0.000000,0,0.000000,0.485928,,,
-    0.5,1,8,2,0,0.000000,0,0.000000,0.485928,,,
-
-    """
-  with_tool(() => {
-    write_file("t.csv", table)
-    expect run_command("sweep t.csv --scale --workers 1 --passes 2")
-      == CommandResult { stdout: sweep_header + lines, stderr: ignored("x") + shaky("edge") }
-  })
-}
-
-// A column is a base plus a little, times a power of two, so a float holds each number exactly.
-// At most of these bases, a gap of one more or less decides whether it barely varies.
-table Base   | value: Int {
-  zero       | 0
-  below_one  | 600_000_000_000
-  just_below | 999_999_999_998
-  one        | 1_000_000_000_000
-  three      | 2_999_999_999_997
-  last_digit | 9_000_000_000_000_000
-}
-
-table Power | factor: F64 {
-  one       | 1.0
-  smallest  | 5e-324
-  small     | F64(1).ldexp(-60)
-  largest   | F64(1).ldexp(971)
-}
-
-data Column { base: Base, power: Power, is_negative: Bool, extras: [Few; 3] }
-
-fn Column.cell(self, row: Int) -> F64 {
-  F64(@base.value + @extras[row]) * @power.factor * if @is_negative { -1.0 } else { 1.0 }
-}
-
-// The ticket's words, in whole numbers.
-fn Column.expected_warning(self, name: Str) -> Text {
-  least = min(@extras[0], min(@extras[1], @extras[2]))
-  most = max(@extras[0], max(@extras[1], @extras[2]))
-  if least == most { return ignored(name) }
-  if (most - least) * 1_000_000_000_000 <= @base.value + most { shaky(name) } else { "" }
-}
-
-test "a scaled run warns of exactly the columns that are constant or barely vary" (
-  columns: [Column; 4],
-) with scenarios {
-  command = each("train t.csv", "train t.csv --simulate", "sweep t.csv --step 1,2 --test t.csv")
-  names = ["d", "a", "c", "b"]
-
-  // The label is constant too, but it isn't a feature.
-  var table = "y,{names.join(",")}\n", expected = ""
-  for row in 0..3 {
-    table.add("1,{columns.map(column => "{column.cell(row)}").join(",")}\n")
-  }
-
-  for at, column in columns { expected.add(column.expected_warning(names[at])) }
-  with_tool(() => {
-    write_file("t.csv", table)
-    result = run_command("{command} --label y --workers 1 --passes 1 --scale")
-    expect result.exit_code == 0 and result.stderr == expected
-  })
-}
-
-test "the columns' warnings come before the run, even one that's slow or overflows" with scenarios {
-  overflow =
-    failure("the numbers overflowed in pass 1: use a smaller step, or scale the features down")
-  with_tool(() => {
-    write_file("t.csv", "a,b,c,unit price,y\n1,1,1,5,0\n2,2,2,5,1\n")
-    process = start_command("train t.csv --scale --workers 1 --passes 1 --step 1.7e308 --delay 1h")
-    expect process.wait_for_exit(1m) is none and process.stderr() == ignored("\"unit price\"")
-    expect process.wait_for_exit(2h) == 1
-    expect process.stderr() == ignored("\"unit price\"") + overflow.stderr
-  })
-}
-
-test "no column is warned of without --scale, or by a command that's refused" with scenarios {
-  command = each("train", "sweep")
-  with_tool(() => {
-    write_file("t.csv", "a,b,y\n5,0.1,0\n5,0.10000000000000002,1\n")
-    plain = run_command("{command} t.csv --workers 1")
-    expect plain.exit_code == 0 and plain.stderr == ""
-    expect run_command("{command} t.csv --workers 3 --scale")
-      == failure("each worker needs a row, so --workers can be at most 2")
-  })
-}
-
 test "a model with a misspelled key is refused, and the key is named" with scenarios {
   with_tool(() => {
     write_file(
@@ -1010,7 +799,7 @@ test "a scaled run reports each column's mean and deviation" with scenarios {
     write_file("t.csv", table)
     write_file("s.csv", "income,scales,age\n20000,7,50\n90000,0.1,36\n")
     expect run_command("train t.csv --scale --workers 1 --passes 1 --out m.json")
-      == CommandResult { stdout: report, stderr: ignored("scales") }
+      == CommandResult { stdout: report, stderr: constant_warning("scales") }
     expect run_command("score m.json s.csv")
       == CommandResult { stdout: "row,probability,prediction\n1,0.679179,1\n2,0.268941,0\n" }
   })

@@ -1,3 +1,4 @@
+import ./helpers { Few }
 import ./keeper { Verdict }
 
 const examples: List<Example> = List.filled_by(12, row => {
@@ -49,12 +50,11 @@ fn expect_same(found: Run, expected: Run) {
   expect found.pass_ends == expected.pass_ends and found.shard_sizes == expected.shard_sizes
 }
 
-// The times are few and include 0, so that gradients are often due together.
-type Few = Int where 0 <= it <= 4
 type Workers = Int where 1 <= it <= 6
 type Passes = Int where 1 <= it <= 12
 type SmallBound = Int where 0 <= it <= 8
 
+// The times are few and include 0, so that gradients are often due together.
 test "a simulated run agrees with a plain model" (
   workers: Workers,
   delay: Few,
