@@ -2,6 +2,7 @@
 import server/scenarios { CommandResult, run_command, start_command, write_file }
 import ./helpers { Few }
 import ./main { failure, sweep_header, with_tool }
+import ./overflow { overflow_in_pass_1 }
 
 pub fn constant_warning(name: Str) -> Text {
   "stale: warning: column {name} is constant, so it's ignored\n"
@@ -98,15 +99,14 @@ test "a scaled run warns of exactly the columns that are constant or barely vary
 }
 
 test "the columns' warnings come before the run, even one that's slow or overflows" with scenarios {
-  overflow =
-    failure("the numbers overflowed in pass 1: use a smaller step, or scale the features down")
   with_tool(() => {
     write_file("t.csv", "a,b,c,unit price,y\n1,1,1,5,0\n2,2,2,5,1\n")
     process = start_command("train t.csv --scale --workers 1 --passes 1 --step 1.7e308 --delay 1h")
     expect process.wait_for_exit(1m) is none
       and process.stderr() == constant_warning("\"unit price\"")
     expect process.wait_for_exit(2h) == 1
-    expect process.stderr() == constant_warning("\"unit price\"") + overflow.stderr
+    expect process.stderr()
+      == constant_warning("\"unit price\"") + failure(overflow_in_pass_1).stderr
   })
 }
 

@@ -100,10 +100,6 @@ test "a run that can't be done says why" with scenarios {
       == failure("line 3: column x needs a label of 0 or 1")
     expect run_command("train table.csv --workers 5")
       == failure("each worker needs a row, so --workers can be at most 4")
-
-    write_file("huge.csv", "x,y\n3e200,1\n1e200,0\n")
-    expect run_command("train huge.csv --workers 1")
-      == failure("the numbers overflowed in pass 1: use a smaller step, or scale the features down")
   })
 }
 
@@ -181,12 +177,9 @@ test "a file that can't be scored prints no scores, and says why" with scenarios
     write_file("model.json", `{"label":"y","weights":{"x":1e300},"bias":0}`)
     write_file("other.csv", "z\n1\n")
     write_file("damaged.csv", "x\n1\nten\n")
-    write_file("huge.csv", "x\n1\n1e300\n")
     expect run_command("score model.json other.csv") == failure("there's no column named x")
     expect run_command("score model.json damaged.csv")
       == failure("line 3: column x needs a finite number")
-    expect run_command("score model.json huge.csv")
-      == failure("line 3: the numbers are too large to score")
 
     swapped = run_command("score table.csv model.json")
     expect swapped.exit_code == 1 and swapped.stderr.contains("isn't a saved model")
@@ -397,73 +390,6 @@ test "a sweep refuses a test file that score always would, before any run" with 
   })
 }
 
-test "a run that overflows doesn't stop the rest of a sweep" with scenarios {
-  lines = """
-    2.5,1,sync,,,,,,,,,
-    2.5,1,8,,,,,,,,,
-    0.5,1,sync,1,0,0.000000,0,0.000000,0.000000,,,
-    0.5,1,8,1,0,0.000000,0,0.000000,0.000000,,,
-
-    """
-  reason = "the numbers overflowed in pass 1: use a smaller step, or scale the features down"
-  stderr = """
-    stale: step 2.5, workers 1, bound sync: {reason}
-    stale: step 2.5, workers 1, bound 8: {reason}
-    stale: 2 of 4 runs overflowed
-
-    """
-  with_tool(() => {
-    write_file("t.csv", "x,y\n1.5e154,1\n")
-    expect run_command("sweep t.csv --step 2.5,0.5 --workers 1 --passes 1")
-      == CommandResult { exit_code: 1, stdout: sweep_header + lines, stderr }
-  })
-}
-
-// The weight and the bias are half the step, so at a step of 2 the first row's log odds are 0.
-test "nor does one that overflows on the test file, even in a row with no label" with scenarios {
-  lines = """
-    4,1,sync,,,,,,,,,
-    4,1,8,,,,,,,,,
-    2,1,sync,1,0,0.000000,0,0.000000,0.126928,,,0.693147
-    2,1,8,1,0,0.000000,0,0.000000,0.126928,,,0.693147
-
-    """
-  stderr = """
-    stale: step 4, workers 1, bound sync: the numbers overflowed on line 3 of the test file
-    stale: step 4, workers 1, bound 8: the numbers overflowed on line 3 of the test file
-    stale: 2 of 4 runs overflowed
-
-    """
-  with_tool(() => {
-    write_file("t.csv", "x,y\n1,1\n")
-    write_file("held.csv", "x,y\n-1,1\n1e308,\n")
-    expect run_command("sweep t.csv --step 4,2 --workers 1 --passes 1 --test held.csv")
-      == CommandResult { exit_code: 1, stdout: sweep_header + lines, stderr }
-  })
-}
-
-test "a sweep names a test row by its line in the file, blank lines and all" with scenarios {
-  lines = """
-    8,1,sync,,,,,,,,,
-    8,1,8,,,,,,,,,
-    0.5,1,sync,1,0,0.000000,0,0.000000,0.575939,,,0.650008
-    0.5,1,8,1,0,0.000000,0,0.000000,0.575939,,,0.650008
-
-    """
-  stderr = """
-    stale: step 8, workers 1, bound sync: the numbers overflowed on line 4 of the test file
-    stale: step 8, workers 1, bound 8: the numbers overflowed on line 4 of the test file
-    stale: 2 of 4 runs overflowed
-
-    """
-  with_tool(() => {
-    write_file("t.csv", "x,y\n-1,0\n1,1\n")
-    write_file("s.csv", "x,y\n2,1\n\n1e308,\n-1,1\n")
-    expect run_command("sweep t.csv --step 8,0.5 --workers 1 --passes 1 --test s.csv")
-      == CommandResult { exit_code: 1, stdout: sweep_header + lines, stderr }
-  })
-}
-
 // Copies a run's cells from `accepted` to `unused_rows`, and then its two losses, out of what
 // `train --simulate` and `score` print.
 fn cells_from_train_and_score(options: Str) -> List<Text> {
@@ -594,15 +520,6 @@ test "a table of one row, or of labels alone, can be scaled" with scenarios {
   })
 }
 
-test "a scaled run that overflows all the same fails, and saves nothing" with scenarios {
-  with_tool(() => {
-    write_file("t.csv", "a,b,c,y\n1,1,1,0\n2,2,2,1\n")
-    expect run_command("train t.csv --scale --workers 1 --step 1.7e308 --out m.json")
-      == failure("the numbers overflowed in pass 1: use a smaller step, or scale the features down")
-    expect read_file("m.json") is none
-  })
-}
-
 const ages = "age,income,y\n23,31000,0\n35,52000,0\n47,88000,1\n52,46000,1\n29,73000,1\n61,39000,0\n40,95000,1\n"
 
 test "a scaled sweep is the same in any units" with scenarios {
@@ -650,30 +567,6 @@ test "a test file is in the table's own units, and a constant column has no effe
     write_file("s.csv", held)
     expect run_command("sweep t.csv --scale --step 0.5,2 --workers 2 --passes 4 --test s.csv")
       == CommandResult { stdout: sweep_header + lines, stderr }
-  })
-}
-
-test "a test row that overflows as it's scaled fails each run, like any overflow" with scenarios {
-  stderr = """
-    stale: step 0.5, workers 1, bound sync: the numbers overflowed on line 2 of the test file
-    stale: step 0.5, workers 1, bound 8: the numbers overflowed on line 2 of the test file
-    stale: 2 of 2 runs overflowed
-
-    """
-  command = "sweep t.csv --scale --workers 1 --test held.csv"
-  with_tool(() => {
-    write_file("t.csv", "x,y\n1e-200,0\n3e-200,1\n")
-    write_file("held.csv", "x,y\n1e200,1\n")
-    expect run_command(command) == CommandResult {
-      exit_code: 1,
-      stdout: sweep_header + "0.5,1,sync,,,,,,,,,\n0.5,1,8,,,,,,,,,\n",
-      stderr,
-    }
-
-    // It doesn't hide a later fault from the check that comes before the runs.
-    write_file("held.csv", "x,y\n1e200,1\nten,1\n")
-    expect run_command(command)
-      == failure("in the test file: line 3: column x needs a finite number")
   })
 }
 
