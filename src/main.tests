@@ -18,6 +18,9 @@ pub const sweep_header = "step,workers,bound,accepted,rejected,staleness,unused_
 
 pub const seven_rows = "a,b,y\n1,0.5,1\n-1,2,0\n2,-1,1\n0.5,1,0\n-2,-0.5,0\n-0.5,-1,1\n1.5,1,0\n"
 
+pub const one_step_run = "train table.csv --workers 1 --step 2 --passes 1"
+pub const half_x_model = `{"label":"y","weights":{"x":0.5},"bias":0}`
+
 // As many workers as `seven_rows` can have.
 pub type Workers = Int where 1 <= it <= 7
 
@@ -104,8 +107,6 @@ test "a run that can't be done says why" with scenarios {
   })
 }
 
-const one_step = "train table.csv --workers 1 --step 2 --passes 1"
-
 fn expect_one_step_saved() {
   saved = read_file("model.json") else panic("no model was saved")
   weights: Map<Text, F64> = Map.of_pairs([("x", 0.5), ("z", 1.0)])
@@ -114,14 +115,14 @@ fn expect_one_step_saved() {
 
 test "--out saves the weights that were reported" with scenarios {
   with_tool(() => {
-    expect run_command("{one_step} --out model.json") == run_command(one_step)
+    expect run_command("{one_step_run} --out model.json") == run_command(one_step_run)
     expect_one_step_saved()
   })
 }
 
 test "the weights are saved even if nobody reads the report" with scenarios {
   with_tool(() => {
-    process = start_command("{one_step} --out model.json")
+    process = start_command("{one_step_run} --out model.json")
     process.close_output()
     expect process.wait_for_exit(1m) == 141
     expect_one_step_saved()
@@ -130,15 +131,15 @@ test "the weights are saved even if nobody reads the report" with scenarios {
 
 test "the weights are reported even if they can't be saved" with scenarios {
   with_tool(() => {
-    result = run_command("{one_step} --out gone/model.json")
+    result = run_command("{one_step_run} --out gone/model.json")
     expect result.exit_code == 1 and result.stderr.contains("no such file or folder")
-    expect result.stdout == run_command(one_step).stdout
+    expect result.stdout == run_command(one_step_run).stdout
   })
 }
 
 test "a failed save is reported even if nobody reads the report" with scenarios {
   with_tool(() => {
-    process = start_command("{one_step} --out gone/model.json")
+    process = start_command("{one_step_run} --out gone/model.json")
     process.close_output()
     expect process.wait_for_exit(1m) == 1
     expect process.stderr() == "stale: \"gone/model.json\": no such file or folder\n"
@@ -148,7 +149,8 @@ test "a failed save is reported even if nobody reads the report" with scenarios 
 test "--out never overwrites the table" with scenarios {
   with_tool(() => {
     before = read_file("table.csv")
-    expect run_command("{one_step} --out ./table.csv") == failure("--out would overwrite the table")
+    expect run_command("{one_step_run} --out ./table.csv")
+      == failure("--out would overwrite the table")
     expect read_file("table.csv") == before
   })
 }
@@ -156,107 +158,7 @@ test "--out never overwrites the table" with scenarios {
 test "whatever fails, the saved model is the old one or the new one" with scenarios {
   with_tool(() => {
     expect run_command("train table.csv --workers 1 --out model.json").exit_code == 0
-    check_all_or_nothing("{one_step} --out model.json")
-  })
-}
-
-test "saved weights score a second file, by the names of its columns" with scenarios {
-  with_tool(() => {
-    expect run_command("{one_step} --out model.json").exit_code == 0
-    write_file("new.csv", "z,id,x\n1,ann,1\n0,bo,-3\n")
-    expect run_command("score model.json new.csv")
-      == CommandResult { stdout: "row,probability,prediction\n1,0.880797,1\n2,0.268941,0\n" }
-
-    // This is the loss that the run reported.
-    expect run_command("score model.json table.csv").stderr
-      == "3 of 4 predictions are right, and the loss is 0.291047\n"
-  })
-}
-
-test "a file that can't be scored prints no scores, and says why" with scenarios {
-  with_tool(() => {
-    write_file("model.json", `{"label":"y","weights":{"x":1e300},"bias":0}`)
-    write_file("other.csv", "z\n1\n")
-    write_file("damaged.csv", "x\n1\nten\n")
-    expect run_command("score model.json other.csv") == failure("there's no column named x")
-    expect run_command("score model.json damaged.csv")
-      == failure("line 3: column x needs a finite number")
-
-    swapped = run_command("score table.csv model.json")
-    expect swapped.exit_code == 1 and swapped.stderr.contains("isn't a saved model")
-  })
-}
-
-const half_x = `{"label":"y","weights":{"x":0.5},"bias":0}`
-
-test "a blank line in a table of one column is refused, as a missing value" with scenarios {
-  refusal = failure("line 3: a blank line in a table of one column is a missing value")
-  with_tool(() => {
-    write_file("model.json", half_x)
-    write_file("features.csv", "x\n2\n\n-2\n")
-    write_file("labels.csv", "y\n1\n\n0\n")
-    expect run_command("score model.json features.csv") == refusal
-    expect run_command("train labels.csv --workers 1") == refusal
-  })
-}
-
-test "a line of spaces in a wider table is ignored" with scenarios {
-  report = """
-    pass  accepted  rejected  version      loss
-       1         1         0        1  0.474077
-
-    staleness  accepted  rejected
-            0         1         0
-        total         1         0
-
-    worker  accepted  rejected
-         1         1         0
-
-    feature  weight
-    x        0.5
-    (bias)   0
-
-    """
-  with_tool(() => {
-    write_file("spaced.csv", "x,y\n1,1\n  \n-1,0\n")
-    expect run_command("train spaced.csv --workers 1 --passes 1 --step 1 --out model.json")
-      == CommandResult { stdout: report }
-    expect run_command("score model.json spaced.csv").stdout
-      == "row,probability,prediction\n1,0.622459,1\n2,0.377541,0\n"
-  })
-}
-
-test "blank lines around a table of one column are ignored" with scenarios {
-  with_tool(() => {
-    write_file("model.json", half_x)
-    write_file("spaced.csv", " \nx\n2\n-2\n\n \t\n")
-    expect run_command("score model.json spaced.csv")
-      == CommandResult { stdout: "row,probability,prediction\n1,0.731059,1\n2,0.268941,0\n" }
-  })
-}
-
-test "rows whose labels aren't known are scored, and left out of the summary" with scenarios {
-  with_tool(() => {
-    write_file("model.json", half_x)
-    write_file("some.csv", "x,y\n6,\n2,1\n\t\n0, \n-4,1\n")
-    expect run_command("score model.json some.csv") == CommandResult {
-      stdout: "row,probability,prediction\n1,0.952574,1\n2,0.731059,1\n3,0.500000,1\n4,0.119203,0\n",
-      stderr: "1 of 2 predictions are right, and the loss is 1.220095\n",
-    }
-
-    write_file("none.csv", "y,x\n,2\n,-2\n")
-    expect run_command("score model.json none.csv")
-      == CommandResult { stdout: "row,probability,prediction\n1,0.731059,1\n2,0.268941,0\n" }
-  })
-}
-
-test "only score takes an empty label, and neither command takes any other" with scenarios {
-  with_tool(() => {
-    write_file("model.json", half_x)
-    write_file("unsure.csv", "x,y\n2,\n  \n-2,?\n")
-    expect run_command("score model.json unsure.csv")
-      == failure("line 4: column y needs a label of 0 or 1")
-    expect run_command("train unsure.csv") == failure("line 2: column y needs a label of 0 or 1")
+    check_all_or_nothing("{one_step_run} --out model.json")
   })
 }
 
@@ -442,17 +344,5 @@ test "each line of a sweep is what train and score give for that run alone" (
       expect cells[3..7] + [cells[8], cells[11]]
         == cells_from_train_and_score("--step {cells[0]} {own} {shared_options}{slowed}")
     }
-  })
-}
-
-test "a model with a misspelled key is refused, and the key is named" with scenarios {
-  with_tool(() => {
-    write_file(
-      "m.json",
-      `{"label": "y", "weights": {"age": 0.25}, "bias": 0, "Scales": {"age": {"varying": {"unit": 64, "mean": 0.625, "mean_remainder": 0, "deviation": 0.03125}}}}`,
-    )
-    write_file("s.csv", "age\n42\n")
-    expect run_command("score m.json s.csv")
-      == failure("\"m.json\" isn't a saved model: the key Scales isn't known")
   })
 }
