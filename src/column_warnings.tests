@@ -120,3 +120,31 @@ test "no column is warned of without --scale, or by a command that's refused" wi
       == failure("each worker needs a row, so --workers can be at most 2")
   })
 }
+
+test "a column's warning comes before the one about shut-out workers" with scenarios {
+  report = """
+    pass  accepted  rejected  version      loss
+       1         1         1        1  0.575939
+
+    staleness  accepted  rejected
+            0         1         0
+            1         0         1
+        total         1         1
+
+    worker  accepted  rejected
+         1         1         0
+         2         0         1
+
+    feature     weight  mean  deviation
+    unit price  0
+    (bias)      0.25
+
+    """
+  stderr = constant_warning("\"unit price\"")
+    + "stale: warning: 1 of 2 workers had every gradient rejected, so 2 of 3 rows were never learned from\n"
+  with_tool(() => {
+    write_file("t.csv", "unit price,y\n5,1\n5,1\n5,1\n")
+    expect run_command("train t.csv --scale --simulate --workers 2 --bound 0 --passes 1")
+      == CommandResult { stdout: report, stderr }
+  })
+}

@@ -64,3 +64,43 @@ test "a model with a misspelled key is refused, and the key is named" with scena
       == failure("\"m.json\" isn't a saved model: the key Scales isn't known")
   })
 }
+
+// Age has a mean of 40 and a deviation of 2, rate was constant, and gone has no weight.
+const model_with_spare_scale = `{"label": "y", "weights": {"age": 0.25, "rate": 0}, "bias": -0.5, "scales": {"gone": {"varying": {"unit": 64, "mean": 0.625, "mean_remainder": 0, "deviation": 0.03125}}, "rate": "constant", "age": {"varying": {"unit": 64, "mean": 0.625, "mean_remainder": 0, "deviation": 0.03125}}}}`
+
+test "a scale for a feature with no weight is ignored, and needs no column" with scenarios {
+  with_tool(() => {
+    write_file("m.json", model_with_spare_scale)
+    write_file("s.csv", "rate,age,y\nn/a,44,1\n,36,0\n1e999,52,\n")
+    expect run_command("score m.json s.csv") == CommandResult {
+      stdout: "row,probability,prediction\n1,0.500000,1\n2,0.268941,0\n3,0.731059,1\n",
+      stderr: "2 of 2 predictions are right, and the loss is 0.503204\n",
+    }
+
+    write_file("s.csv", "age\n44\n")
+    expect run_command("score m.json s.csv") == failure("there's no column named rate")
+  })
+}
+
+test "an unknown key is refused even in a scale that would be ignored" with scenarios {
+  (before, some(after)) = model_with_spare_scale.cut_text("mean_remainder") else panic("it has one")
+  with_tool(() => {
+    write_file("m.json", "{before}remainder{after}")
+    write_file("s.csv", "rate,age\n1,44\n")
+    expect run_command("score m.json s.csv")
+      == failure("\"m.json\" isn't a saved model: the key remainder isn't known")
+  })
+}
+
+test "a header of only numbers is refused, until an empty label column is added" with scenarios {
+  with_tool(() => {
+    write_file("m.json", `{"label":"y","weights":{"0":0.5,"1":-1},"bias":0}`)
+    write_file("s.csv", "1,0\n1,4\n3,2\n")
+    expect run_command("score m.json s.csv")
+      == failure("the first row has only numbers, but has to name the columns")
+
+    write_file("s.csv", "1,0,y\n1,4,\n3,2,\n")
+    expect run_command("score m.json s.csv")
+      == CommandResult { stdout: "row,probability,prediction\n1,0.731059,1\n2,0.119203,0\n" }
+  })
+}

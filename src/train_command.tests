@@ -158,6 +158,31 @@ test "the weights are reported even if they can't be saved" with scenarios {
   })
 }
 
+test "a spreadsheet's table is read, and its names reported, though the save fails" with scenarios {
+  report = """
+    pass  accepted  rejected  version      loss
+       1         1         0        1  0.206734
+
+    staleness  accepted  rejected
+            0         1         0
+        total         1         0
+
+    worker  accepted  rejected
+         1         1         0
+
+    feature  weight
+    a,b      0.75
+    c        -0.5
+    (bias)   0
+
+    """
+  with_tool(() => {
+    write_file("t.csv", "\u{feff}y,\"a,b\", c \r\n1,\"2\",1\r\n0,-1, 3\r\n")
+    expect run_command("train t.csv --label y --workers 1 --passes 1 --step 1 --out gone/m.json")
+      == CommandResult { ..failure("\"gone/m.json\": no such file or folder"), stdout: report }
+  })
+}
+
 test "a failed save is reported even if nobody reads the report" with scenarios {
   with_tool(() => {
     process = start_command("{one_step_run} --out gone/model.json")
