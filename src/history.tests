@@ -1,8 +1,5 @@
+import ./helpers { six_rows }
 import ./ledger { Tally }
-
-const examples: List<Example> = List.filled_by(6, row => {
-  Example { features: [F64(row) - 2.0], is_positive: row >= 3 }
-})
 
 fn total(tallies: [Tally]) -> Tally {
   Tally {
@@ -13,7 +10,7 @@ fn total(tallies: [Tally]) -> Tally {
 
 test "every gradient is counted once by pass, by staleness and by worker" {
   plan = Plan { workers: 3, step: 0.5, bound: each(0, 1, 100), passes: 4 }
-  history = simulate(() => record(examples, plan))
+  history = simulate(() => record(six_rows.examples, plan))
 
   version = history.final_parameters().version
   expected = Tally { accepted: version, rejected: 12 - version }
@@ -28,7 +25,7 @@ test "every gradient is counted once by pass, by staleness and by worker" {
   expect history.ledger.passes.size == 4
   for at, pass in history.ledger.passes {
     expect pass.tally.accepted + pass.tally.rejected == 3
-    expect history.losses[at] == logistic.mean_loss(pass.parameters.weights, examples)
+    expect history.losses[at] == logistic.mean_loss(pass.parameters.weights, six_rows.examples)
   }
 }
 
@@ -68,7 +65,7 @@ test "a run fails if a row's log odds overflow, though the weights don't" {
 test "a simulated pass ends when its last gradient arrives" {
   extra_delays: Map<Size, Duration> = Map.of_pairs([(1, 3s)])
   plan = Plan { workers: 2, step: 0.5, bound: each(0, 8), passes: 3, delay: 2s, extra_delays }
-  expect record_simulated(examples, plan).pass_ends == [4_000_000, 6_000_000, 10_000_000]
+  expect record_simulated(six_rows.examples, plan).pass_ends == [4_000_000, 6_000_000, 10_000_000]
 }
 
 test "a simulated run whose numbers overflow fails, as a real one does" {

@@ -1,4 +1,4 @@
-type Finite = F64 where it.is_finite()
+import ./helpers { Finite }
 
 test "a saved model reads back with every digit" (first: Finite, second: Finite, bias: Finite) {
   table = Dataset { label: "y", feature_names: ["b \"é\"", "a"], examples: [] }

@@ -1,15 +1,10 @@
 import random
 import sim
 import ./dataset { Dataset }
-import ./logistic { Example }
+import ./helpers { Finite, six_rows }
+import ./logistic
 import ./shards
 import ./training { Plan }
-
-const table = Dataset {
-  label: "y",
-  feature_names: ["x"],
-  examples: List.filled_by(6, row => Example { features: [F64(row) - 2.0], is_positive: row >= 3 }),
-}
 
 data Arrival { worker: Int, staleness: Int, is_accepted: Bool }
 
@@ -38,7 +33,7 @@ fn counts(arrived: [Arrival]) -> Text {
 
 // Strikes off each worker that had a gradient accepted, and counts what's left.
 fn expected_warning(arrived: [Arrival], workers: Int) -> Warning? {
-  dealt = shards.deal(table.examples, workers)
+  dealt = shards.deal(six_rows.examples, workers)
   var unused =
     Map.of(List.filled_by(workers, worker => worker), worker => (worker, dealt[worker].size))
   for arrival in arrived {
@@ -55,14 +50,15 @@ fn expect_exact_tables(holds: [Int], bound: Int, passes: Int) {
   workers = holds.size
   var plan = Plan { workers, step: 0.5, bound, passes }
   for worker, hold in holds { plan.extra_delays[worker] = Duration.from_ms(hold) }
-  recorded = history.record(table.examples, plan)
+  recorded = history.record(six_rows.examples, plan)
   arrived = arrivals(holds, bound, passes)
 
   var expected: List<Text> = ["pass accepted rejected version loss"]
   for pass in 1..=passes {
     so_far = arrived[..pass * workers]
     version = so_far.count(each => each.is_accepted)
-    loss = logistic.mean_loss(recorded.ledger.passes[pass - 1].parameters.weights, table.examples)
+    loss =
+      logistic.mean_loss(recorded.ledger.passes[pass - 1].parameters.weights, six_rows.examples)
     expected.push("{pass} {counts(so_far.last_items(workers))} {version} {loss.to_fixed(6)}")
   }
 
@@ -78,7 +74,7 @@ fn expect_exact_tables(holds: [Int], bound: Int, passes: Int) {
   }
 
   expected.extend(["", "feature weight", "x 1", "(bias) 2"])
-  printed = render(recorded, Model(table, [1.0, 2.0]))
+  printed = render(recorded, Model(six_rows, [1.0, 2.0]))
   expect printed.lines().map(line => line.words().list().join(" ")) == expected
   expect warning(recorded) == expected_warning(arrived, workers)
 }
@@ -111,8 +107,6 @@ test "the warning counts the rows of just the workers that were shut out" {
   holds = List.filled_by(4, _ => each(127, 100_003))
   expect_exact_tables(List.filled_by(4, worker => holds[worker] + 2 * worker), each(0, 1, 3), 3)
 }
-
-type Finite = F64 where it.is_finite()
 
 test "each weight is printed beside its name, with every digit" (weights: [Finite; 3]) {
   named = Dataset { label: "y", feature_names: ["b", "a"], examples: [] }

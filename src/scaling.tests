@@ -1,11 +1,11 @@
-type Finite = F64 where it.is_finite()
+import ./helpers { Finite }
 
 fn scaled(column: [F64]) -> List<F64> {
   scale = measure(column)
   column.map(number => scale.apply(number))
 }
 
-// The ticket's words, in whole numbers up to the last division.
+// Each number less the mean, over the standard deviation, in whole numbers up to the last division.
 fn scaled_by_hand(column: [i8]) -> List<F64> {
   total = column.sum(number => Int(number))
   gaps = column.map(number => Int(number) * column.size - total)

@@ -1,16 +1,10 @@
-import ./logistic { Example }
+import ./helpers { six_rows }
 import ./model { Model }
 import ./printed { csv_cells }
 
-const table = Dataset {
-  label: "y",
-  feature_names: ["x"],
-  examples: List.filled_by(6, row => Example { features: [F64(row) - 2.0], is_positive: row >= 3 }),
-}
-
 fn study(passes: Count) -> Study { Study { steps: [], worker_counts: [], bounds: [], passes } }
 
-fn cells(of: Study, setting: Setting) -> List<Text> { csv_cells(of.line(setting, table, [])) }
+fn cells(of: Study, setting: Setting) -> List<Text> { csv_cells(of.line(setting, six_rows, [])) }
 
 test "the runs go by step, workers and bound, as given, with each baseline first" {
   given = Study { steps: [2.0, 0.5], worker_counts: [3, 1], bounds: [4, 0, 4], passes: 1 }
@@ -44,7 +38,7 @@ test "seconds are exact, however long the run" {
 test "the target is compared with the loss before it's rounded" {
   setting = Setting { step: 0.5, workers: 2, bound: 8 }
   timed = Study { ..study(3), delay: 1s }
-  loss = history.record_simulated(table.examples, timed.plan(setting)).history.losses[1]
+  loss = history.record_simulated(six_rows.examples, timed.plan(setting)).history.losses[1]
   (target, expected) = each((loss, "2 2.000000"), (F64.from_bits(loss.bits() - 1), "3 3.000000"))
   expect cells(Study { ..timed, target }, setting)[9..11].join(" ") == expected
 }
@@ -68,7 +62,7 @@ test "a run's test loss is what score gives, to the last digit, or it overflows 
   is_scaled: Bool,
 ) {
   setting = Setting { step: each(0.5, 30.0), workers: 2, bound: 8 }
-  used = if is_scaled { dataset.scaled(table) } else { table }
+  used = if is_scaled { dataset.scaled(six_rows) } else { six_rows }
   text = test_file(rows)
   test_rows = read_test_rows(used, text)
 

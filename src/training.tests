@@ -1,8 +1,5 @@
 import sim
-
-const examples: List<Example> = List.filled_by(12, row => {
-  Example { features: [F64(row) / 4.0 - 1.0, F64(row % 3)], is_positive: row >= 7 or row == 2 }
-})
+import ./helpers { twelve_examples }
 
 // A gradient, and the keeper's state just after it.
 data Event { gradient: Gradient, verdict: Verdict, after: Parameters }
@@ -46,7 +43,7 @@ fn expect_rules_to_hold(plan: Plan) {
   with Server = Keeper(3, plan.step, plan.bound) {
     _ = always(
       () => keeper_follows_spec(plan),
-      () => simulate(() => run_tasks(examples, plan, observe)),
+      () => simulate(() => run_tasks(twelve_examples, plan, observe)),
     )
     expect Server.received() == Seen.all().size
   }
@@ -58,7 +55,7 @@ fn expect_rules_to_hold(plan: Plan) {
 fn expect_to_follow_spec(plan: Plan, events: [Event]) {
   expect events.size == plan.workers * plan.passes
 
-  dealt = shards.deal(examples, plan.workers)
+  dealt = shards.deal(twelve_examples, plan.workers)
   var weights_at: List<List<F64>> = [[0.0, 0.0, 0.0]]
   var versions_read = List.filled(plan.workers, 0), sent = Set<(Int, Int)>()
   for event in events {
@@ -107,7 +104,7 @@ test "a slow worker doesn't hold up a fast one, and its gradients are staler" {
   sim.set_max_delay(0ms)
   extra_delays: Map<Size, Duration> = Map.of_pairs([(1, 23ms)])
   plan = Plan { workers: 2, step: 0.5, bound: 2, passes: 4, delay: 10ms, extra_delays }
-  _ = run(examples, plan, observe)
+  _ = run(twelve_examples, plan, observe)
 
   events = Seen.all()
   expect events.map(event => event.gradient.worker) == [0, 0, 0, 1, 0, 0, 0, 1]
@@ -116,12 +113,13 @@ test "a slow worker doesn't hold up a fast one, and its gradients are staler" {
 }
 
 test "one worker does plain gradient descent" {
-  _ = run(examples, Plan { workers: 1, step: 0.5, bound: 0, passes: 20 }, observe)
+  _ = run(twelve_examples, Plan { workers: 1, step: 0.5, bound: 0, passes: 20 }, observe)
   var weights: List<F64> = [0.0, 0.0, 0.0]
   for event in Seen.all() {
-    for i, slope in logistic.gradient(weights, examples) { weights[i] -= 0.5 * slope }
+    for i, slope in logistic.gradient(weights, twelve_examples) { weights[i] -= 0.5 * slope }
     expect every i in 0..3 { (event.after.weights[i] - weights[i]).abs() < 1e-12 }
   }
 
-  expect logistic.mean_loss(weights, examples) < logistic.mean_loss([0.0, 0.0, 0.0], examples)
+  expect logistic.mean_loss(weights, twelve_examples)
+    < logistic.mean_loss([0.0, 0.0, 0.0], twelve_examples)
 }
