@@ -3,8 +3,7 @@
 
 A simulation can't, since its waits are in whole milliseconds.
 """
-import os
-import subprocess
+from program import run
 
 PASSES = 500
 
@@ -12,13 +11,12 @@ with open("table.csv", "w") as table:
     print("x,y\n1,1\n-1,0", file=table)
 
 for delay_us, extra_us in (1000, 200), (1100, 800):
-    command = [os.environ["PROGRAM"], "train", "table.csv", "--workers", "2",
-               "--passes", str(PASSES), "--delay", f"{delay_us}us", "--slow", f"2={extra_us}us"]
-    report = subprocess.run(command, check=True, capture_output=True, text=True).stdout
+    timing = f"--delay {delay_us}us --slow 2={extra_us}us"
+    report = run(f"train table.csv --workers 2 --passes {PASSES} {timing}").stdout
     _, accepted, rejected = report.split("\n\n")[2].splitlines()[1].split()
 
     # Each worker's share of the gradients is in proportion to its speed. The tolerance is for the
     # time that it takes to wake a worker and to compute.
     share = (int(accepted) + int(rejected)) / (2 * PASSES)
     expected = (delay_us + extra_us) / (2 * delay_us + extra_us)
-    assert abs(share - expected) < 0.05, (command[3:], share, expected)
+    assert abs(share - expected) < 0.05, (timing, share, expected)

@@ -1,17 +1,12 @@
 #!/usr/bin/env python3
 """Trains the built program, $PROGRAM, on real threads, with a table made from known weights."""
 import math
-import os
 import random
-import subprocess
+
+from program import run
 
 ROWS, WORKERS, PASSES, BOUND = 200_000, 8, 300, 7
 WEIGHTS, BIAS = [1.0, -2.0, 0.5, 0.0], 0.25
-
-
-def run(*arguments):
-    command = [os.environ["PROGRAM"], *map(str, arguments)]
-    return subprocess.run(command, check=True, capture_output=True, text=True).stdout
 
 
 def probability(weights, bias, features):
@@ -35,8 +30,8 @@ with open("table.csv", "w") as table:
     for features, label in examples:
         print(*features, label, sep=",", file=table)
 
-report = run("train", "table.csv", "--workers", WORKERS, "--passes", PASSES, "--bound", BOUND,
-             "--step", 2, "--slow", "1=20ms", "--out", "model.json")
+report = run(f"train table.csv --workers {WORKERS} --passes {PASSES} --bound {BOUND} "
+             "--step 2 --slow 1=20ms --out model.json").stdout
 passes, stalenesses, workers, final = (
     [line.split() for line in section.splitlines()[1:]] for section in report.split("\n\n"))
 stalenesses.pop()  # This is the row of totals.
@@ -53,7 +48,7 @@ for staleness, accepted, rejected in stalenesses:
 for found, expected in zip(weights + [bias], WEIGHTS + [BIAS]):
     assert abs(found - expected) < 0.1, final
 
-scores = [line.split(",") for line in run("score", "model.json", "table.csv").splitlines()[1:]]
+scores = [line.split(",") for line in run("score model.json table.csv").stdout.splitlines()[1:]]
 assert len(scores) == ROWS
 loss = 0
 for (features, label), (_, printed, prediction) in zip(examples, scores):

@@ -1,21 +1,16 @@
 #!/usr/bin/env python3
 """Compares --scale in the built program, $PROGRAM, with scaling a large table by hand."""
 import csv
-import os
 import random
 import statistics
-import subprocess
+
+from program import run
 
 ROWS = 100_000
 
 # Each column is a whole number times a factor, plus an offset.
 UNITS = {"age": (1, 40), "income": (250, 60_000), "nanoseconds": (256, 1.8e18),
          "huge": (1e200, 0), "tiny": (1e-200, 0), "rate": (0, 0.1)}
-
-
-def run(arguments):
-    command = [os.environ["PROGRAM"], *arguments.split()]
-    return subprocess.run(command, check=True, capture_output=True, text=True)
 
 
 def draw(count, center):

@@ -1,23 +1,18 @@
 #!/usr/bin/env python3
 """Runs large simulated commands on the built program, $PROGRAM, several at once on real threads."""
 import csv
-import os
 import random
-import subprocess
 from concurrent.futures import ThreadPoolExecutor
+
+from program import run
 
 ROWS, PASSES, HOUR = 50_000, 10, 3600
 
 
-def run(arguments):
-    command = [os.environ["PROGRAM"], *arguments.split()]
-    return subprocess.run(command, check=True, capture_output=True, text=True, timeout=600).stdout
-
-
 def run_side_by_side(arguments):
     with ThreadPoolExecutor(4) as pool:
-        outputs = set(pool.map(run, [arguments] * 4))
-    assert outputs == {run(arguments)}, arguments
+        outputs = {finished.stdout for finished in pool.map(run, [arguments] * 4)}
+    assert outputs == {run(arguments).stdout}, arguments
     return outputs.pop()
 
 

@@ -8,14 +8,15 @@ import os
 import random
 import subprocess
 
+from program import command
+
 FEATURES, TABLE_ROWS, COPIES, RUNS = 20, 500, 400, 315
 GRID = "--step 0.05,0.1,0.2,0.5,1 --workers 1,2,4,8,16,32,64 --bound 0,1,2,4,8,16,32,64"
 
 
 def measure(arguments):
     """Returns what the command printed, its time in seconds and its peak memory."""
-    with subprocess.Popen([os.environ["PROGRAM"], *arguments.split()], text=True,
-                          stdout=subprocess.PIPE) as process:
+    with subprocess.Popen(command(arguments), text=True, stdout=subprocess.PIPE) as process:
         output = process.stdout.read()
         _, status, usage = os.wait4(process.pid, 0)
     assert status == 0, arguments
