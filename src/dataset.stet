@@ -2,16 +2,26 @@
 import csv
 import ./blank_lines
 import ./logistic { Example }
-import ./scaling { Doubt, Scale }
+import ./scaling { Measured, Scale }
 
-// If the examples have been scaled, `scales` has each feature's scale, and `doubts` has any doubt
-// about it.
+// If the examples have been scaled, `measured` has what was found of each feature's column.
 pub data Dataset {
   label: Text,
   feature_names: List<Text>,
   examples: List<Example>,
-  scales: List<Scale>? = none,
-  doubts: List<Doubt?> = [],
+  measured: List<Measured>? = none,
+}
+
+// Each feature's scale, or none if the examples haven't been scaled.
+pub fn Dataset.scales(self) -> List<Scale>? {
+  claim match @measured {
+    some(columns) => result is some(scales)
+      and scales.size == columns.size
+      and every at, column in columns { identical(scales[at], column.scale) }
+    none => result is none
+  }
+
+  (try @measured).map(column => column.scale)
 }
 
 pub type Problem =
@@ -106,7 +116,7 @@ pub fn read_labeled(text: Str, label_name: Str?) -> Dataset {
     }
   }
 
-  claim if succeeds { result.scales is none and result.doubts.is_empty() }
+  claim if succeeds { result.measured is none }
 
   // Each column but the label's is one feature.
   claim if succeeds {
@@ -155,39 +165,28 @@ pub fn read_labeled(text: Str, label_name: Str?) -> Dataset {
 
 // Scales each feature by the mean and the deviation of its whole column.
 pub fn scaled(take table: Dataset) -> Dataset {
-  require table.scales is none
+  require table.measured is none
 
-  // Each scale is measured on its own column, in every row.
-  claim result.scales is some(scales)
-    and scales.size == (old table).feature_names.size
-    and every at, scale in scales {
-      if measure_column((old table).examples, at) returns measured {
-        identical(scale, measured.scale)
-      }
+  // Each scale and each doubt comes from its own column, in every row.
+  claim result.measured is some(columns)
+    and columns.size == (old table).feature_names.size
+    and every at, column in columns {
+      if measure_column((old table).examples, at) returns found { identical(column, found) }
     }
-
-  // So is each doubt.
-  claim result.doubts.size == (old table).feature_names.size and every at, doubt in result.doubts {
-    if measure_column((old table).examples, at) returns measured { doubt == measured.doubt }
-  }
 
   // The names and the rows stay as they were, but for each number, which gets its column's scale.
   claim result.label == (old table).label
     and identical(result.feature_names, (old table).feature_names)
   claim result.examples.size == (old table).examples.size
-  claim result.scales is some(scales) and every row, example in result.examples {
-    is_scaled_from(example, (old table).examples[row], scales)
+  claim result.measured is some(columns) and every row, example in result.examples {
+    is_scaled_from(example, (old table).examples[row], columns)
   }
 
-  columns = List.filled_by(table.feature_names.size, at => measure_column(table.examples, at))
-  scales = columns.map(column => column.scale)
-  doubts = columns.map(column => column.doubt)
+  measured = List.filled_by(table.feature_names.size, at => measure_column(table.examples, at))
   var examples = take table.examples
-  for edit example in examples { scale_example(edit example, scales) }
-  Dataset { label: table.label, feature_names: table.feature_names, examples, scales, doubts }
+  for edit example in examples { scale_example(edit example, measured) }
+  Dataset { label: table.label, feature_names: table.feature_names, examples, measured }
 }
-
-data Measured { scale: Scale, doubt: Doubt? }
 
 fn measure_column(examples: [Example], at: Int) -> Measured {
   claim last scaling.measure(column) returned measured
@@ -209,21 +208,23 @@ fn measure_column(examples: [Example], at: Int) -> Measured {
   Measured { scale, doubt: scaling.doubt_about(numbers, scale) }
 }
 
-spec fn is_scaled_from(example: Example, original: Example, scales: [Scale]) -> Bool {
+spec fn is_scaled_from(example: Example, original: Example, columns: [Measured]) -> Bool {
   example.is_positive == original.is_positive
-    and example.features.size == scales.size
-    and original.features.size == scales.size
-    and every at, scale in scales {
-      identical(example.features[at], scale.apply(original.features[at]))
+    and example.features.size == columns.size
+    and original.features.size == columns.size
+    and every at, column in columns {
+      identical(example.features[at], column.scale.apply(original.features[at]))
     }
 }
 
-fn scale_example(edit example: Example, scales: [Scale]) {
-  require example.features.size == scales.size
+fn scale_example(edit example: Example, columns: [Measured]) {
+  require example.features.size == columns.size
 
-  claim is_scaled_from(example, old example, scales)
+  claim is_scaled_from(example, old example, columns)
 
-  for at, scale in scales { example.features[at] = scale.apply(example.features[at]) }
+  for at, column in columns {
+    example.features[at] = column.scale.apply(example.features[at])
+  }
 }
 
 // `line` is where the row begins in the text.

@@ -131,16 +131,18 @@ fn check_workers(workers: Count, loaded: Dataset) {
 
 fn warn_of_columns(loaded: Dataset) {
   // Each feature that has a doubt gets one warning, in order, with its own name and that doubt.
-  spec doubted = range_list(0, loaded.doubts.size).filter(at => loaded.doubts[at] is not none)
+  spec columns = loaded.measured else []
+  spec doubted = range_list(0, columns.size).filter(at => columns[at].doubt is not none)
   claim warn_of_column.calls.size == doubted.size
   claim before warn_of_column(name, doubt) {
     doubted.get(warn_of_column.calls.size) is some(at)
       and loaded.feature_names.get(at) == name
-      and loaded.doubts[at] == doubt
+      and columns[at].doubt == doubt
   }
 
-  for at, doubt in loaded.doubts {
-    if doubt is some(found) { warn_of_column(loaded.feature_names[at], found) }
+  measured = loaded.measured else return
+  for at, column in measured {
+    if column.doubt is some(doubt) { warn_of_column(loaded.feature_names[at], doubt) }
   }
 }
 

@@ -23,9 +23,9 @@ pub fn Model.new(trained_on: Dataset, weights: [F64]) -> Model {
   claim identical(result.bias, weights[weights.size - 1]) and result.label == trained_on.label
 
   // It has the table's scales if it was scaled, each under its feature's name, and otherwise none.
-  claim match trained_on.scales {
-    some(scales) => result.scales is some(kept) and every at, name in trained_on.feature_names {
-      kept.get(name) is some(scale) and identical(scale, scales[at])
+  claim match trained_on.measured {
+    some(columns) => result.scales is some(kept) and every at, name in trained_on.feature_names {
+      kept.get(name) is some(scale) and identical(scale, columns[at].scale)
     }
     none => result.scales is none
   }
@@ -35,7 +35,7 @@ pub fn Model.new(trained_on: Dataset, weights: [F64]) -> Model {
     label: trained_on.label,
     weights: by_name(names, weights[..names.size]),
     bias: weights[names.size],
-    scales: trained_on.scales.map(scales => by_name(names, scales)),
+    scales: trained_on.scales().map(scales => by_name(names, scales)),
   }
 }
 

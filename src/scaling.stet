@@ -17,6 +17,8 @@ pub table Doubt | message: LogLine {
   barely_varies | "barely varies, so rounding may decide the scores"
 }
 
+pub data Measured { scale: Scale, doubt: Doubt? }
+
 const max_exponent = 1023  // A float has no larger power of two.
 
 // The numbers have to be finite. The variance divides by how many there are.

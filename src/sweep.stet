@@ -112,7 +112,7 @@ pub fn read_test_rows(table: Dataset, text: Str) -> List<Row> {
   // has.
   claim if succeeds {
     result.size == dataset.cells_in(text).size - 1 and every at, row in result {
-      match table.scales {
+      match table.scales() {
         some(scales) =>
           dataset.has_scaled_features(text, at + 1, table.feature_names, scales, row.features)
         none => dataset.has_features(text, at + 1, table.feature_names, row.features)
@@ -121,7 +121,7 @@ pub fn read_test_rows(table: Dataset, text: Str) -> List<Row> {
   }
 
   var rows = List<Row>()
-  dataset.each_row(text, table.feature_names, table.scales, table.label, (number, row) => {
+  dataset.each_row(text, table.feature_names, table.scales(), table.label, (number, row) => {
     invariant rows.size + 1 == number
 
     rows.push(row)
