@@ -56,49 +56,33 @@ spec fn csv_cells(text: [u8]) -> List<List<List<u8>>> {
   csv.table_of(csv.without_bom(text, true), ',')
 }
 
-// Whether the text's row has this number in the column with this name. The header is row 0.
-pub spec fn has_number(text: Str, row: Int, name: Str, number: F64) -> Bool {
-  cells = cells_in(text)
-  0 < row < cells.size and any column in 0..min(cells[0].size, cells[row].size) {
-    cells[0][column].trim() == name and is_number(cells[row][column].trim(), number)
-  }
-}
-
-// The same, once the number has been scaled. A constant column's cell may hold anything.
-pub spec fn has_scaled_number(text: Str, row: Int, name: Str, scale: Scale, feature: F64) -> Bool {
-  if scale is :constant { return identical(feature, 0.0) }
-
-  cells = cells_in(text)
-  0 < row < cells.size and any column in 0..min(cells[0].size, cells[row].size) {
-    cells[0][column].trim() == name and scales_to(cells[row][column].trim(), scale, feature)
-  }
-}
-
-spec fn scales_to(cell: [u8], scale: Scale, feature: F64) -> Bool {
-  cell.size <= Size.max_items()
-    and cell.to_float() is some(found)
-    and identical(scale.apply(found), feature)
-}
-
-spec fn is_number(cell: [u8], number: F64) -> Bool {
-  cell.size <= Size.max_items() and cell.to_float() is some(found) and identical(found, number)
-}
-
-pub spec fn has_features(text: Str, row: Int, names: [Text], features: [F64]) -> Bool {
-  features.size == names.size
-    and every at, name in names { has_number(text, row, name, features[at]) }
-}
-
-pub spec fn has_scaled_features(
+// Whether each feature is what the text's row has under its name, scaled by any scale for it.
+pub spec fn has_features(
   text: Str,
   row: Int,
   names: [Text],
-  scales: [Scale],
+  scales: [Scale]?,
   features: [F64],
 ) -> Bool {
   features.size == names.size
-    and scales.size == names.size
-    and every at, name in names { has_scaled_number(text, row, name, scales[at], features[at]) }
+    and (scales is not some(known) or known.size == names.size)
+    and every at, name in names { has_feature(text, row, name, scales?.get(at), features[at]) }
+}
+
+// The same for one feature. The header is row 0, and a constant column's cell may hold anything.
+pub spec fn has_feature(text: Str, row: Int, name: Str, scale: Scale?, feature: F64) -> Bool {
+  if scale is some(:constant) { return identical(feature, 0.0) }
+
+  cells = cells_in(text)
+  0 < row < cells.size and any column in 0..min(cells[0].size, cells[row].size) {
+    cells[0][column].trim() == name and reads_as(cells[row][column].trim(), scale, feature)
+  }
+}
+
+spec fn reads_as(cell: [u8], scale: Scale?, feature: F64) -> Bool {
+  cell.size <= Size.max_items()
+    and cell.to_float() is some(number)
+    and identical(if scale is some(known) { known.apply(number) } else { number }, feature)
 }
 
 pub spec fn are_distinct(names: [Text]) -> Bool {
@@ -112,7 +96,7 @@ pub fn read_labeled(text: Str, label_name: Str?) -> Dataset {
   // Every row becomes one example, whose features come from the columns that they're named for.
   claim if succeeds {
     result.examples.size == cells_in(text).size - 1 and every at, example in result.examples {
-      has_features(text, at + 1, result.feature_names, example.features)
+      has_features(text, at + 1, result.feature_names, none, example.features)
     }
   }
 
@@ -150,11 +134,11 @@ pub fn read_labeled(text: Str, label_name: Str?) -> Dataset {
 
     // Each of those has its own row's features.
     invariant every at, example in examples {
-      has_features(text, at + 1, feature_names, example.features)
+      has_features(text, at + 1, feature_names, none, example.features)
     }
 
     examples.push(Example {
-      features: features_at(reader, feature_columns),
+      features: features_at(reader, feature_columns, none),
       is_positive: label_at(reader, label_column),
     })
   }
@@ -265,15 +249,8 @@ pub fn each_row<E>(
     invariant is_after_row(reader, cells_in(text), rows_read)
 
     rows_read += 1
-    features = match scales {
-      some(known) => scaled_features_at(reader, feature_columns, known)
-      none => features_at(reader, feature_columns)
-    }
-
-    prove match scales {
-      some(known) => has_scaled_features(text, rows_read, feature_names, known, features)
-      none => has_features(text, rows_read, feature_names, features)
-    }
+    features = features_at(reader, feature_columns, scales)
+    prove has_features(text, rows_read, feature_names, scales, features)
 
     label = if label_column is some(column) { known_label_at(reader, column) } else { none }
     visit(rows_read, Row { line: reader.line, features, label })
@@ -311,34 +288,29 @@ fn open(text: Str) -> csv.Reader {
   reader
 }
 
-fn features_at(reader: csv.Reader, columns: [Int]) -> List<F64> {
-  claim if succeeds {
-    result.size == columns.size and every at, column in columns {
-      0 <= column < reader.row.size and is_number(reader.row[column].bytes.trim(), result[at])
-    }
-  }
-
-  columns.map(column => number_at(reader, column))
-}
-
-fn scaled_features_at(reader: csv.Reader, columns: [Int], scales: [Scale]) -> List<F64> {
-  require scales.size == columns.size
+// Reads these columns of the reader's row, each scaled by its own scale if there are `scales`.
+fn features_at(reader: csv.Reader, columns: [Int], scales: [Scale]?) -> List<F64> {
+  require scales is not some(known) or known.size == columns.size
 
   claim if succeeds {
     result.size == columns.size and every at, column in columns {
-      if scales[at] is :constant {
+      if scales?.get(at) is some(:constant) {
         identical(result[at], 0.0)
       } else {
         0 <= column < reader.row.size
-          and scales_to(reader.row[column].bytes.trim(), scales[at], result[at])
+          and reads_as(reader.row[column].bytes.trim(), scales?.get(at), result[at])
       }
     }
   }
 
-  // A sweep keeps every row of its test file, so the list is made with no room to spare.
+  // Every row of a table may be kept, so the list is made with no room to spare.
   var features = List.filled(columns.size, 0.0)
-  for at, scale in scales {
-    if scale is not :constant { features[at] = scale.apply(number_at(reader, columns[at])) }
+  for at, column in columns {
+    features[at] = match scales?.get(at) {
+      none => number_at(reader, column)
+      some(:constant) => 0.0
+      some(scale) => scale.apply(number_at(reader, column))
+    }
   }
 
   features

@@ -28,12 +28,8 @@ spec fn is_margin_of(model: Model, text: Str, row: Int, margin: F64) -> Bool {
 // If the model has scales, each number is first scaled by the one under its column's name.
 spec fn are_features_of(model: Model, text: Str, row: Int, features: [F64]) -> Bool {
   names = model.weights.keys()
-  match model.scales {
-    some(scales) => features.size == names.size and every at, name in names {
-      scales.get(name) is some(scale)
-        and dataset.has_scaled_number(text, row, name, scale, features[at])
-    }
-    none => dataset.has_features(text, row, names, features)
+  features.size == names.size and every at, name in names {
+    dataset.has_feature(text, row, name, model.scales?.get(name), features[at])
   }
 }
 

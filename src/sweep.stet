@@ -112,11 +112,7 @@ pub fn read_test_rows(table: Dataset, text: Str) -> List<Row> {
   // has.
   claim if succeeds {
     result.size == dataset.cells_in(text).size - 1 and every at, row in result {
-      match table.scales() {
-        some(scales) =>
-          dataset.has_scaled_features(text, at + 1, table.feature_names, scales, row.features)
-        none => dataset.has_features(text, at + 1, table.feature_names, row.features)
-      }
+      dataset.has_features(text, at + 1, table.feature_names, table.scales(), row.features)
     }
   }
 
