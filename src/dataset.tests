@@ -1,3 +1,4 @@
+import ./csv_table { Problem }
 import ./helpers { Blank }
 
 test "the label is in the last column, unless another is named" {

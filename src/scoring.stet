@@ -2,6 +2,7 @@
 import math
 import parallel
 import system
+import ./csv_table
 import ./dataset { Row }
 import ./logistic
 import ./model { Model }
@@ -29,14 +30,14 @@ spec fn is_margin_of(model: Model, text: Str, row: Int, margin: F64) -> Bool {
 spec fn are_features_of(model: Model, text: Str, row: Int, features: [F64]) -> Bool {
   names = model.weights.keys()
   features.size == names.size and every at, name in names {
-    dataset.has_feature(text, row, name, model.scales?.get(name), features[at])
+    csv_table.has_feature(text, row, name, model.scales?.get(name), features[at])
   }
 }
 
 pub fn score(model: Model, text: Str) -> List<Score> {
   // Every row gets one score, in which each weight meets the number in its own column.
   claim if succeeds {
-    result.size == dataset.cells_in(text).size - 1
+    result.size == csv_table.cells_in(text).size - 1
       and every at, scored in result { is_margin_of(model, text, at + 1, scored.margin) }
   }
 

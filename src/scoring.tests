@@ -1,3 +1,4 @@
+import ./csv_table { Problem }
 import ./helpers { Blank }
 import ./scaling
 
@@ -27,14 +28,11 @@ test "a table with no rows has no scores and no summary" {
 
 test "a label column is checked if it's there" {
   cell = each("2", "?", " ? ", "\t")
-  expect score(sample_model(), "a,b,y\n0,0,{cell}\n") fails dataset.Problem.not_a_label(2, "y")
+  expect score(sample_model(), "a,b,y\n0,0,{cell}\n") fails Problem.not_a_label(2, "y")
 }
 
 test "a row whose label isn't known still needs its features" {
-  expect score(sample_model(), "a,b,y\n{each("0,,", ",,")}\n") fails dataset.Problem.not_a_number(
-    2,
-    _,
-  )
+  expect score(sample_model(), "a,b,y\n{each("0,,", ",,")}\n") fails Problem.not_a_number(2, _)
 }
 
 data LabeledRow { a: i8, b: i8, label: Bool, is_blanked: Bool }

@@ -1,4 +1,5 @@
 // Makes a simulated run for each combination of settings, and sums each up in a line of CSV.
+import ./csv_table
 import ./dataset { Dataset, Row }
 import ./history { Simulated }
 import ./keeper { Bound, Step }
@@ -111,8 +112,8 @@ pub fn read_test_rows(table: Dataset, text: Str) -> List<Row> {
   // Every row is kept, with each feature from its own column, scaled by any scale that the table
   // has.
   claim if succeeds {
-    result.size == dataset.cells_in(text).size - 1 and every at, row in result {
-      dataset.has_features(text, at + 1, table.feature_names, table.scales(), row.features)
+    result.size == csv_table.cells_in(text).size - 1 and every at, row in result {
+      csv_table.has_features(text, at + 1, table.feature_names, table.scales(), row.features)
     }
   }
 
