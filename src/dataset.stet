@@ -1,7 +1,6 @@
-// Reads a CSV table of numeric features, whose first row names its columns.
-import csv
+// The table that a run trains on, read from CSV whose first row names its columns.
 import ./blank_lines
-import ./csv_table { Problem }
+import ./csv_table { Problem, cells_in, has_features, is_after_row }
 import ./logistic { Example }
 import ./scaling { Measured, Scale }
 
@@ -35,17 +34,16 @@ pub spec fn are_distinct(names: [Text]) -> Bool {
 pub fn read_labeled(text: Str, label_name: Str?) -> Dataset {
   // Every row becomes one example, whose features come from the columns that they're named for.
   claim if succeeds {
-    result.examples.size == csv_table.cells_in(text).size - 1
-      and every at, example in result.examples {
-        csv_table.has_features(text, at + 1, result.feature_names, none, example.features)
-      }
+    result.examples.size == cells_in(text).size - 1 and every at, example in result.examples {
+      has_features(text, at + 1, result.feature_names, none, example.features)
+    }
   }
 
   claim if succeeds { result.measured is none }
 
   // Each column but the label's is one feature.
   claim if succeeds {
-    result.feature_names.size == csv_table.cells_in(text)[0].size - 1
+    result.feature_names.size == cells_in(text)[0].size - 1
       and are_distinct(result.feature_names)
       and not result.feature_names.has(result.label)
   }
@@ -71,11 +69,11 @@ pub fn read_labeled(text: Str, label_name: Str?) -> Dataset {
   var examples = List<Example>()
   while reader.next() {
     // Each row that has been read is one example.
-    invariant csv_table.is_after_row(reader, csv_table.cells_in(text), examples.size)
+    invariant is_after_row(reader, cells_in(text), examples.size)
 
     // Each of those has its own row's features.
     invariant every at, example in examples {
-      csv_table.has_features(text, at + 1, feature_names, none, example.features)
+      has_features(text, at + 1, feature_names, none, example.features)
     }
 
     examples.push(Example {
@@ -86,119 +84,4 @@ pub fn read_labeled(text: Str, label_name: Str?) -> Dataset {
 
   if examples.is_empty() { fail Problem.no_rows }
   Dataset { label: names[label_column], feature_names, examples }
-}
-
-// Scales each feature by the mean and the deviation of its whole column.
-pub fn scaled(take table: Dataset) -> Dataset {
-  require table.measured is none
-
-  // Each scale and each doubt comes from its own column, in every row.
-  claim result.measured is some(columns)
-    and columns.size == (old table).feature_names.size
-    and every at, column in columns {
-      if measure_column((old table).examples, at) returns found { identical(column, found) }
-    }
-
-  // The names and the rows stay as they were, but for each number, which gets its column's scale.
-  claim result.label == (old table).label
-    and identical(result.feature_names, (old table).feature_names)
-  claim result.examples.size == (old table).examples.size
-  claim result.measured is some(columns) and every row, example in result.examples {
-    is_scaled_from(example, (old table).examples[row], columns)
-  }
-
-  measured = List.filled_by(table.feature_names.size, at => measure_column(table.examples, at))
-  var examples = take table.examples
-  for edit example in examples { scale_example(edit example, measured) }
-  Dataset { label: table.label, feature_names: table.feature_names, examples, measured }
-}
-
-fn measure_column(examples: [Example], at: Int) -> Measured {
-  claim last scaling.measure(column) returned measured
-    and identical(result.scale, measured)
-    and column.size == examples.size
-    and every row, example in examples {
-      example.features.get(at) is some(number) and identical(column[row], number)
-    }
-
-  // The doubt is about those same numbers, and that scale.
-  claim last scaling.measure(column) returned measured
-    and last scaling.doubt_about(checked, scale) returned doubt
-    and identical(checked, column)
-    and identical(scale, measured)
-    and result.doubt == doubt
-
-  numbers = examples.map(example => example.features[at])
-  scale = scaling.measure(numbers)
-  Measured { scale, doubt: scaling.doubt_about(numbers, scale) }
-}
-
-spec fn is_scaled_from(example: Example, original: Example, columns: [Measured]) -> Bool {
-  example.is_positive == original.is_positive
-    and example.features.size == columns.size
-    and original.features.size == columns.size
-    and every at, column in columns {
-      identical(example.features[at], column.scale.apply(original.features[at]))
-    }
-}
-
-fn scale_example(edit example: Example, columns: [Measured]) {
-  require example.features.size == columns.size
-
-  claim is_scaled_from(example, old example, columns)
-
-  for at, column in columns {
-    example.features[at] = column.scale.apply(example.features[at])
-  }
-}
-
-// `line` is where the row begins in the text.
-pub data Row { line: Int, features: List<F64>, label: Bool? }
-
-// Passes `visit` each row and its number, from 1. It has its features in the order of
-// `feature_names`, scaled if there are `scales`, and its label if that's known. Other columns may
-// hold anything, and so may one whose scale is constant.
-pub fn each_row<E>(
-  text: Str,
-  feature_names: [Text],
-  scales: [Scale]?,
-  label_name: Str,
-  visit: fn(Int, Row) fails E,
-) {
-  require scales is not some(known) or known.size == feature_names.size
-
-  emptied = blank_lines.emptied(text)
-  var reader = csv_table.open(emptied else text)
-  var columns = Map<Text, Int>()
-  for column, name in reader.names {
-    invariant every known, at in columns {
-      0 <= at < reader.names.size and reader.names[at] == known
-    }
-
-    columns[name] = column
-  }
-
-  feature_columns =
-    feature_names.map(name => columns.get(name) else fail Problem.missing_column(name))
-  label_column = columns.get(label_name)
-  prove feature_columns.size == feature_names.size and every at, column in feature_columns {
-    0 <= column < reader.names.size and reader.names[column] == feature_names[at]
-  }
-
-  var rows_read = 0
-  while reader.next() {
-    invariant csv_table.is_after_row(reader, csv_table.cells_in(text), rows_read)
-
-    rows_read += 1
-    features = csv_table.features_at(reader, feature_columns, scales)
-    prove csv_table.has_features(text, rows_read, feature_names, scales, features)
-
-    label = if label_column is some(column) {
-      csv_table.known_label_at(reader, column)
-    } else {
-      none
-    }
-
-    visit(rows_read, Row { line: reader.line, features, label })
-  }
 }

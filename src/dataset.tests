@@ -1,5 +1,7 @@
+import csv
 import ./csv_table { Problem }
 import ./helpers { Blank }
+import ./second_file { Row }
 
 test "the label is in the last column, unless another is named" {
   text = "a, b ,c\r\n1,-2.5e1, 0\r\n\r\n0.0,\"4\",1\r\n"
@@ -82,7 +84,7 @@ test "blank lines never change a wider table's rows, but count as lines" (
   }
 
   var visited = List<Row>()
-  each_row(text, [name], none, "y", (number, row) => {
+  second_file.each_row(text, [name], none, "y", (number, row) => {
     visited.push(row)
     expect number == visited.size
   })

@@ -3,15 +3,17 @@ import cli
 import csv
 import error
 import io
-import ./dataset { Dataset, Row }
+import ./dataset { Dataset }
 import ./history { History }
 import ./keeper { Bound, Step }
 import ./lists { Bounds, Counts, Steps }
 import ./logistic { Example }
 import ./model { Model }
 import ./report
+import ./scaled_dataset
 import ./scaling { Doubt }
 import ./scoring
+import ./second_file { Row }
 import ./sweep { Study }
 import ./training { Count, Plan }
 
@@ -105,7 +107,7 @@ fn load(table: Path, label: Str?, is_scaled: Bool) -> Dataset {
   claim if succeeds {
     last dataset.read_labeled returned read
       and if is_scaled {
-        last dataset.scaled(given) returned made
+        last scaled_dataset.scaled(given) returned made
           and identical(given, read)
           and identical(result, made)
       } else {
@@ -114,12 +116,12 @@ fn load(table: Path, label: Str?, is_scaled: Bool) -> Dataset {
   }
 
   read = dataset.read_labeled(io.read_text(table), label)
-  if is_scaled { dataset.scaled(read) } else { read }
+  if is_scaled { scaled_dataset.scaled(read) } else { read }
 }
 
 fn load_test_rows(file: Path, loaded: Dataset) -> List<Row> {
   text = io.read_text(file)
-  sweep.read_test_rows(loaded, text) catch e { fail error.other("in the test file: {e}") }
+  second_file.read_rows(loaded, text) catch e { fail error.other("in the test file: {e}") }
 }
 
 fn check_workers(workers: Count, loaded: Dataset) {
@@ -278,7 +280,7 @@ fn run_sweep(table: Path, options: Sweep) {
   claim before io.with_stdout(_) {
     dataset.read_labeled returned _
       and (every workers in options.workers.items { check_workers(workers, _) returned _ })
-      and (options.test_file is none or sweep.read_test_rows returned _)
+      and (options.test_file is none or second_file.read_rows returned _)
   }
 
   // Every run is on that one table, which is scaled exactly when that was asked for.
@@ -294,7 +296,7 @@ fn run_sweep(table: Path, options: Sweep) {
       rows.is_empty()
     } else {
       last load returned loaded
-        and last sweep.read_test_rows(used, _) returned read
+        and last second_file.read_rows(used, _) returned read
         and identical(used, loaded)
         and identical(rows, read)
     }

@@ -3,9 +3,9 @@ import math
 import parallel
 import system
 import ./csv_table
-import ./dataset { Row }
 import ./logistic
 import ./model { Model }
+import ./second_file { Row }
 
 pub data Score { margin: F64, label: Bool? }
 pub data TooLarge { line: Int }
@@ -44,7 +44,7 @@ pub fn score(model: Model, text: Str) -> List<Score> {
   weights = model.weights.values() + [model.bias]
   scales = model.scales.map(by_name => model.weights.keys().map(name => by_name[name]))
   var scores = List<Score>()
-  dataset.each_row(text, model.weights.keys(), scales, model.label, (number, row) => {
+  second_file.each_row(text, model.weights.keys(), scales, model.label, (number, row) => {
     invariant scores.size + 1 == number
 
     prove identical(weights[..row.features.size], model.weights.values())

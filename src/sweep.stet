@@ -1,12 +1,12 @@
 // Makes a simulated run for each combination of settings, and sums each up in a line of CSV.
-import ./csv_table
-import ./dataset { Dataset, Row }
+import ./dataset { Dataset }
 import ./history { Simulated }
 import ./keeper { Bound, Step }
 import ./ledger { Ledger }
 import ./report
 import ./schedule { Time }
 import ./scoring
+import ./second_file { Row }
 import ./training { Count, Plan }
 
 pub const header = "step,workers,bound,accepted,rejected,staleness,unused_rows,seconds,loss,target_pass,target_seconds,test_loss\n"
@@ -104,27 +104,6 @@ fn baseline(plan: Plan) -> Plan {
   longest = List.filled_by(plan.workers, worker => plan.extra_delay_of(worker)).max()
     else panic("a plan has a worker")
   Plan { ..plan, workers: 1, extra_delays: Map.of_pairs([(0, longest)]) }
-}
-
-// Reads the test file as `score` would, with the model of any run on this table. An overflow is
-// left for each run to report.
-pub fn read_test_rows(table: Dataset, text: Str) -> List<Row> {
-  // Every row is kept, with each feature from its own column, scaled by any scale that the table
-  // has.
-  claim if succeeds {
-    result.size == csv_table.cells_in(text).size - 1 and every at, row in result {
-      csv_table.has_features(text, at + 1, table.feature_names, table.scales(), row.features)
-    }
-  }
-
-  var rows = List<Row>()
-  dataset.each_row(text, table.feature_names, table.scales(), table.label, (number, row) => {
-    invariant rows.size + 1 == number
-
-    rows.push(row)
-  })
-
-  rows
 }
 
 // Makes the setting's run, and returns its line.

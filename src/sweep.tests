@@ -1,6 +1,7 @@
 import ./helpers { six_rows }
 import ./model { Model }
 import ./printed { csv_cells }
+import ./scaled_dataset
 
 fn study(passes: Count) -> Study { Study { steps: [], worker_counts: [], bounds: [], passes } }
 
@@ -62,9 +63,9 @@ test "a run's test loss is what score gives, to the last digit, or it overflows 
   is_scaled: Bool,
 ) {
   setting = Setting { step: each(0.5, 30.0), workers: 2, bound: 8 }
-  used = if is_scaled { dataset.scaled(six_rows) } else { six_rows }
+  used = if is_scaled { scaled_dataset.scaled(six_rows) } else { six_rows }
   text = test_file(rows)
-  test_rows = read_test_rows(used, text)
+  test_rows = second_file.read_rows(used, text)
 
   run = history.record_simulated(used.examples, study(3).plan(setting))
   trained = Model(used, run.history.final_parameters().weights)
