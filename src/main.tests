@@ -21,8 +21,3 @@ pub const half_x_model = `{"label":"y","weights":{"x":0.5},"bias":0}`
 
 // As many workers as `seven_rows` can have.
 pub type Workers = Int where 1 <= it <= 7
-
-test "the defaults are those in the README" {
-  expect Train { label: none, scale: false, slow: [], simulate: false, out: none }.plan()
-    == Plan { workers: 4, step: 0.5, bound: 8, passes: 20, delay: 0s }
-}

@@ -2,6 +2,11 @@
 import server/scenarios { CommandResult, read_file, run_command, write_file }
 import ./main { sweep_header, with_tool }
 
+test "the defaults are those in the README" {
+  expect Train { label: none, scale: false, slow: [], simulate: false, out: none }.plan()
+    == Plan { workers: 4, step: 0.5, bound: 8, passes: 20, delay: 0s }
+}
+
 test "train refuses an option that's out of range" with scenarios {
   option = each(
     "--workers 0",
