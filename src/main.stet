@@ -3,6 +3,7 @@ import cli
 import csv
 import error
 import io
+import ./column_warnings
 import ./dataset { Dataset }
 import ./history { History }
 import ./logistic { Example }
@@ -10,9 +11,9 @@ import ./model { Model }
 import ./options { Sweep, Train }
 import ./report
 import ./scaled_dataset
-import ./scaling { Doubt }
 import ./scoring
 import ./second_file { Row }
+import ./shut_out
 import ./sweep { Study }
 import ./training { Count }
 
@@ -53,29 +54,6 @@ fn check_workers(workers: Count, loaded: Dataset) {
   }
 }
 
-fn warn_of_columns(loaded: Dataset) {
-  // Each feature that has a doubt gets one warning, in order, with its own name and that doubt.
-  spec columns = loaded.measured else []
-  spec doubted = range_list(0, columns.size).filter(at => columns[at].doubt is not none)
-  claim warn_of_column.calls.size == doubted.size
-  claim before warn_of_column(name, doubt) {
-    doubted.get(warn_of_column.calls.size) is some(at)
-      and loaded.feature_names.get(at) == name
-      and columns[at].doubt == doubt
-  }
-
-  measured = loaded.measured else return
-  for at, column in measured {
-    if column.doubt is some(doubt) { warn_of_column(loaded.feature_names[at], doubt) }
-  }
-}
-
-fn warn_of_column(name: Str, doubt: Doubt) {
-  claim Log.line.calls.size == 1
-
-  Log.line("stale: warning: column {name} {doubt.message}")
-}
-
 fn record(examples: [Example], options: Train) -> History {
   // It's the history of a run on these examples, by the clock that was asked for.
   claim if succeeds {
@@ -99,25 +77,19 @@ fn record(examples: [Example], options: Train) -> History {
   }
 }
 
-fn warn(warning: report.Warning) {
-  claim Log.line.calls.size == 1
-
-  Log.line("stale: warning: {warning}")
-}
-
-// The run's warning has been given if it has one, and none has if it doesn't.
-spec fn has_warned() -> Bool {
-  last report.warning returned found and match found {
-    some(warning) => warn.calls.size == 1 and warn(warning) called
-    none => warn never called
-  }
+// Any workers that the recorded run shut out have been warned of, once.
+spec fn has_warned_of_shut_out() -> Bool {
+  shut_out.warn.calls.size == 1
+    and last record returned recorded
+    and last shut_out.warn(warned) returned _
+    and identical(warned, recorded)
 }
 
 // The loaded table's columns have been warned of, once.
 spec fn has_warned_of_columns() -> Bool {
-  warn_of_columns.calls.size == 1
+  column_warnings.warn.calls.size == 1
     and last load returned loaded
-    and last warn_of_columns(warned) returned _
+    and last column_warnings.warn(warned) returned _
     and identical(warned, loaded)
 }
 
@@ -131,9 +103,12 @@ fn train(table: Path, options: Train) {
       and identical(weights, pass.parameters.weights)
   }
 
+  // The table is scaled exactly when that was asked for.
   claim before load(_, _, is_scaled) { is_scaled == options.scale }
+
+  // Its doubtful columns are warned of once, before the run.
   claim before record(_, _) { has_warned_of_columns() }
-  claim warn_of_columns.calls.size <= 1
+  claim column_warnings.warn.calls.size <= 1
 
   // The report is of that run and that model.
   claim before report.render(run, shown) {
@@ -155,14 +130,12 @@ fn train(table: Path, options: Train) {
   claim every io.save failed problem { fails io.Error(reported) and reported == problem }
   claim before io.with_stdout(_) { io.save never failed }
 
-  // The run's warning, if it has one, is printed once, before anything that could end the program.
-  claim before report.warning(run) { last record returned recorded and identical(run, recorded) }
-
-  claim before io.save(_, _, _) { has_warned() }
-  claim before io.with_stdout(_) { has_warned() }
-  claim before io.write_stdout(_) { has_warned() }
-  claim if succeeds { has_warned() }
-  claim warn.calls.size <= 1
+  // Shut-out workers are warned of once, before anything that could end the program.
+  claim before io.save(_, _, _) { has_warned_of_shut_out() }
+  claim before io.with_stdout(_) { has_warned_of_shut_out() }
+  claim before io.write_stdout(_) { has_warned_of_shut_out() }
+  claim if succeeds { has_warned_of_shut_out() }
+  claim shut_out.warn.calls.size <= 1
 
   claim never uses files except [files.read, io.save]
 
@@ -173,14 +146,14 @@ fn train(table: Path, options: Train) {
 
   loaded = load(table, options.label, options.scale)
   check_workers(options.workers, loaded)
-  warn_of_columns(loaded)
+  column_warnings.warn(loaded)
 
   recorded = record(loaded.examples, options)
   trained = Model(loaded, recorded.final_parameters().weights)
   text = report.render(recorded, trained)
 
   // This comes first, since a failed save or a closed pipe ends the run.
-  if report.warning(recorded) is some(warning) { warn(warning) }
+  shut_out.warn(recorded)
 
   // A real run can't be repeated exactly, so neither a closed pipe nor a failed save may lose the
   // weights.
@@ -208,8 +181,10 @@ fn run_sweep(table: Path, options: Sweep) {
   // Every run is on that one table, which is scaled exactly when that was asked for.
   claim before load(_, _, is_scaled) { is_scaled == options.scale }
   claim before Study.line(_, _, used, _) { last load returned loaded and identical(used, loaded) }
+
+  // Its doubtful columns are warned of once, before the first run.
   claim before Study.line(_, _, _, _) { has_warned_of_columns() }
-  claim warn_of_columns.calls.size <= 1
+  claim column_warnings.warn.calls.size <= 1
 
   // Every run is scored on the test file's rows, which were read with that table's names and
   // scales.
@@ -237,7 +212,7 @@ fn run_sweep(table: Path, options: Sweep) {
   loaded = load(table, options.label, options.scale)
   for workers in study.worker_counts { check_workers(workers, loaded) }
   test_rows = if options.test_file is some(file) { load_test_rows(file.path(), loaded) } else { [] }
-  warn_of_columns(loaded)
+  column_warnings.warn(loaded)
 
   // Each line is flushed by itself, so that a long sweep shows how far it has got.
   io.with_stdout(add => add(sweep.header))

@@ -6,15 +6,6 @@ import ./model { Model }
 
 type Row = List<Text>
 
-// The workers that had no gradient accepted, and the rows in their shards, each out of how many.
-pub data Warning { shut_out: Int, workers: Int, unused_rows: Int, rows: Int }
-
-pub Warning is Shown {
-  fn text(self) -> LogLine {
-    "{@shut_out} of {@workers} workers had every gradient rejected, so {@unused_rows} of {@rows} rows were never learned from"
-  }
-}
-
 pub fn render(history: History, model: Model) -> Text {
   sections = [
     number_table(["pass", "accepted", "rejected", "version", "loss"], pass_rows(history)),
@@ -23,43 +14,6 @@ pub fn render(history: History, model: Model) -> Text {
     weight_table(model),
   ]
   sections.join("\n")
-}
-
-pub fn warning(history: History) -> Warning? {
-  require history.shard_sizes.size == history.ledger.by_worker.size
-
-  // There's a warning exactly when some worker had no gradient applied, and it counts just those.
-  spec everyone = range_list(0, history.ledger.by_worker.size)
-  spec unheard = everyone.filter(worker => is_shut_out(worker, history.ledger.entries))
-  claim (result is none) == unheard.is_empty()
-  claim if result is some(counted) {
-    counted.shut_out == unheard.size
-      and counted.workers == everyone.size
-      and counted.unused_rows == unheard.sum(worker => history.shard_sizes.get(worker) else 0)
-      and counted.rows == history.shard_sizes.sum()
-  }
-
-  tallies = history.ledger.by_worker
-  shut_out =
-    List.filled_by(tallies.size, worker => worker).filter(worker => tallies[worker].accepted == 0)
-  prove every worker, tally in tallies {
-    (tally.accepted == 0) == is_shut_out(worker, history.ledger.entries)
-  }
-
-  prove shut_out == unheard
-  if shut_out.is_empty() { return none }
-
-  Warning {
-    shut_out: shut_out.size,
-    workers: tallies.size,
-    unused_rows: shut_out.sum(worker => history.shard_sizes[worker]),
-    rows: history.shard_sizes.sum(),
-  }
-}
-
-spec fn is_shut_out(worker: Int, entries: [Entry]) -> Bool {
-  entries.filter(entry => entry.worker == worker).count(entry => entry.verdict.outcome is :applied)
-    == 0
 }
 
 // The row has this heading, and then how many of these gradients were applied, and how many

@@ -4,6 +4,7 @@ import ./dataset { Dataset }
 import ./helpers { Finite, six_rows }
 import ./logistic
 import ./shards
+import ./shut_out { ShutOut }
 import ./training { Plan }
 
 data Arrival { worker: Int, staleness: Int, is_accepted: Bool }
@@ -32,7 +33,7 @@ fn counts(arrived: [Arrival]) -> Text {
 }
 
 // Strikes off each worker that had a gradient accepted, and counts what's left.
-fn expected_warning(arrived: [Arrival], workers: Int) -> Warning? {
+fn expected_shut_out(arrived: [Arrival], workers: Int) -> ShutOut? {
   dealt = shards.deal(six_rows.examples, workers)
   var unused =
     Map.of(List.filled_by(workers, worker => worker), worker => (worker, dealt[worker].size))
@@ -41,10 +42,10 @@ fn expected_warning(arrived: [Arrival], workers: Int) -> Warning? {
   }
 
   if unused.is_empty() { return none }
-  Warning { shut_out: unused.size, workers, unused_rows: unused.values().sum(), rows: 6 }
+  ShutOut { workers: unused.size, all_workers: workers, rows: unused.values().sum(), all_rows: 6 }
 }
 
-// Compares the warning, and every cell of the three tables of counts, with what `arrivals` gives.
+// Compares the shut-out workers, and every cell of the tables of counts, with `arrivals`.
 fn expect_exact_tables(holds: [Int], bound: Int, passes: Int) {
   sim.set_max_delay(0ms)
   workers = holds.size
@@ -76,7 +77,7 @@ fn expect_exact_tables(holds: [Int], bound: Int, passes: Int) {
   expected.extend(["", "feature weight", "x 1", "(bias) 2"])
   printed = render(recorded, Model(six_rows, [1.0, 2.0]))
   expect printed.lines().map(line => line.words().list().join(" ")) == expected
-  expect warning(recorded) == expected_warning(arrived, workers)
+  expect shut_out.count(recorded) == expected_shut_out(arrived, workers)
 }
 
 // No two workers send at the same moment, since each hold is a prime above the number of gradients.
@@ -103,7 +104,7 @@ test "very stale gradients have rows of their own, in order" {
 }
 
 // The shards have 1, 1, 2 and 2 rows, so it matters which of the workers are shut out.
-test "the warning counts the rows of just the workers that were shut out" {
+test "the unused rows are those of just the workers that were shut out" {
   holds = List.filled_by(4, _ => each(127, 100_003))
   expect_exact_tables(List.filled_by(4, worker => holds[worker] + 2 * worker), each(0, 1, 3), 3)
 }

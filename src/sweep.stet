@@ -3,10 +3,10 @@ import ./dataset { Dataset }
 import ./history { Simulated }
 import ./keeper { Bound, Step }
 import ./ledger { Ledger }
-import ./report
 import ./schedule { Time }
 import ./scoring
 import ./second_file { Row }
+import ./shut_out
 import ./training { Count, Plan }
 
 pub const header = "step,workers,bound,accepted,rejected,staleness,unused_rows,seconds,loss,target_pass,target_seconds,test_loss\n"
@@ -179,7 +179,7 @@ fn Study.measure(self, setting: Setting, table: Dataset, test_rows: [Row]) -> Fi
     accepted: run.history.ledger.total.accepted,
     rejected: run.history.ledger.total.rejected,
     staleness: mean_staleness(run.history.ledger),
-    unused_rows: report.warning(run.history)?.unused_rows else 0,
+    unused_rows: shut_out.unused_rows(run.history),
     time: run.pass_ends[@passes - 1],
     loss: run.history.losses[@passes - 1],
     reached: if @target is some(target) { first_reached(run, target) } else { none },
