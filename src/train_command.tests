@@ -2,7 +2,6 @@ import server/scenarios {
   CommandResult, check_all_or_nothing, read_file, run_command, start_command, write_file,
 }
 import ./main { failure, one_step_run, seven_rows, with_tool }
-import ./model { Model }
 
 // At zero weights the errors are -1/2, -1/2, 1/2 and -1/2, so the slopes are -1/4, -1/2 and -1/4.
 test "a run reports its loss, its staleness and its weights" with scenarios {
