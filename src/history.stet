@@ -3,10 +3,11 @@ import parallel
 import ./keeper { Keeper, Parameters }
 import ./ledger { Ledger }
 import ./logistic { Example }
+import ./plan { Plan }
+import ./real_clock
 import ./schedule { Time }
 import ./shards
-import ./simulation
-import ./training { Plan }
+import ./simulated_clock
 
 // `losses` has the loss at the end of each of the ledger's passes, and `shard_sizes` has the number
 // of rows that each of its workers had.
@@ -49,12 +50,12 @@ pub fn record(examples: [Example], plan: Plan) -> History {
   // The shards' sizes are the run's, and cover the table.
   claim if succeeds {
     result.shard_sizes.sum() == examples.size
-      and last training.run returned sizes
+      and last real_clock.run returned sizes
       and identical(result.shard_sizes, sizes)
   }
 
   var counted = Ledger(plan.workers)
-  shard_sizes = training.run(examples, plan, (gradient, verdict, after) => {
+  shard_sizes = real_clock.run(examples, plan, (gradient, verdict, after) => {
     counted.add(gradient.worker, verdict, after)
   })
 
@@ -69,18 +70,18 @@ pub fn record_simulated(examples: [Example], plan: Plan) -> Simulated uses nothi
   require plan.workers <= examples.size
 
   // It's all from a run with these examples and this plan.
-  claim before simulation.run(table, planned) {
+  claim before simulated_clock.run(table, planned) {
     identical(table, examples) and identical(planned, plan)
   }
 
   claim if succeeds {
-    last simulation.run returned run
+    last simulated_clock.run returned run
       and identical(result.history.ledger, run.ledger)
       and identical(result.history.shard_sizes, run.shard_sizes)
       and identical(result.pass_ends, run.pass_ends)
   }
 
-  simulation.Run { ledger, pass_ends, shard_sizes } = take simulation.run(examples, plan)
+  simulated_clock.Run { ledger, pass_ends, shard_sizes } = take simulated_clock.run(examples, plan)
   losses = measure_losses(ledger, examples)
   Simulated { history: History { ledger, losses, shard_sizes }, pass_ends }
 }

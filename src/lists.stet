@@ -1,6 +1,6 @@
 // The options that take several values, with commas between them, as in `1,4,16`.
 import ./keeper { Bound, Step }
-import ./training { Count }
+import ./plan { Count }
 
 pub data Steps { items: List<Step> }
 pub data Counts { items: List<Count> }

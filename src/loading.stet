@@ -3,8 +3,8 @@ import error
 import io
 import ./column_warnings
 import ./dataset { Dataset }
+import ./plan { Count }
 import ./scaled_dataset
-import ./training { Count }
 
 pub fn load(table: Path, label: Str?, is_scaled: Bool) -> Dataset {
   // It's the table that was read, and it's scaled exactly when that was asked for.

@@ -2,8 +2,8 @@
 import cli
 import ./keeper { Bound, Step }
 import ./lists { Bounds, Counts, Steps }
+import ./plan { Count, Plan }
 import ./sweep { Study }
-import ./training { Count, Plan }
 
 pub data Train {
   label: Text?,                   // the column of 0s and 1s, if it isn't the last

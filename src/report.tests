@@ -3,9 +3,9 @@ import sim
 import ./dataset { Dataset }
 import ./helpers { Finite, six_rows }
 import ./logistic
+import ./plan { Plan }
 import ./shards
 import ./shut_out { ShutOut }
-import ./training { Plan }
 
 data Arrival { worker: Int, staleness: Int, is_accepted: Bool }
 

@@ -3,11 +3,11 @@ import ./dataset { Dataset }
 import ./history { Simulated }
 import ./keeper { Bound, Step }
 import ./ledger { Ledger }
+import ./plan { Count, Plan }
 import ./schedule { Time }
 import ./scoring
 import ./second_file { Row }
 import ./shut_out
-import ./training { Count, Plan }
 
 pub const header = "step,workers,bound,accepted,rejected,staleness,unused_rows,seconds,loss,target_pass,target_seconds,test_loss\n"
 

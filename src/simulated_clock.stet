@@ -3,14 +3,14 @@
 import ./keeper { Gradient, Keeper, Parameters }
 import ./ledger { Ledger }
 import ./logistic { Example }
+import ./plan { Plan, is_computed_from }
 import ./schedule { Schedule, Time }
 import ./shards
-import ./training { Plan }
 
 // `pass_ends` has the time at which each pass ended, and `shard_sizes` has each worker's rows.
 pub data Run { ledger: Ledger, pass_ends: List<Time>, shard_sizes: List<Int> }
 
-// The shards, the passes and the rule for stopping are those of `training.run`.
+// The shards, the passes and the rule for stopping are those of `real_clock.run`.
 pub fn run(examples: [Example], plan: Plan) -> Run uses nothing {
   require plan.workers <= examples.size
 
@@ -108,7 +108,7 @@ pub fn run(examples: [Example], plan: Plan) -> Run uses nothing {
 }
 
 fn compute(worker: Size, read: Parameters, shard: [Example]) -> Gradient {
-  claim result.worker == worker and training.is_computed_from(result, read, shard)
+  claim result.worker == worker and is_computed_from(result, read, shard)
 
   Gradient { worker, version: read.version, slopes: logistic.gradient(read.weights, shard) }
 }
