@@ -4,7 +4,9 @@
 import cores
 import tasks
 import server/mailbox
+import ./history { History }
 import ./keeper { Gradient, Keeper, Parameters, Verdict }
+import ./ledger { Ledger }
 import ./logistic { Example }
 import ./plan { Plan, is_computed_from }
 import ./shards
@@ -15,15 +17,52 @@ shared port Inbox = mailbox.Mailbox<Gradient, Parameters?>
 // from outside, at every step.
 shared port Server = Keeper { submit, parameters, received }
 
+// Trains on the examples, and returns what happened.
+pub fn record(examples: [Example], plan: Plan) -> History {
+  require plan.workers <= examples.size
+
+  // It's the whole table that's dealt to the workers.
+  claim before shards.deal(table, count) { identical(table, examples) and count == plan.workers }
+
+  // The ledger has an entry for every gradient that the keeper was given.
+  claim if succeeds {
+    result.ledger.entries.size == Keeper.submit.calls.size
+      and result.ledger.by_worker.size == plan.workers
+  }
+
+  // The nth entry is the nth gradient's, with its worker, its verdict and the parameters after it.
+  claim before Ledger.add(_, worker, verdict, after) {
+    Ledger.add.calls.size + 1 == Keeper.submit.calls.size
+      and (last Keeper.submit(_, gradient) returned given
+        and gradient.worker == worker
+        and given == verdict)
+      and last Keeper.parameters returned read
+      and identical(read, after)
+  }
+
+  // The shards' sizes are the run's, and cover the table.
+  claim if succeeds {
+    result.shard_sizes.sum() == examples.size
+      and last run returned sizes
+      and identical(result.shard_sizes, sizes)
+  }
+
+  var counted = Ledger(plan.workers)
+  shard_sizes = run(examples, plan, (gradient, verdict, after) => {
+    counted.add(gradient.worker, verdict, after)
+  })
+
+  // Measuring the loss during the run would hold up the keeper or take a core from the workers,
+  // and so change the staleness that's being studied.
+  losses = history.measure_losses(counted, examples)
+  History { ledger: counted, losses, shard_sizes, pass_ends: none }
+}
+
 // A pass is as many gradients as there are workers, whoever sent them. Every worker sends at least
 // one, and the run waits for all that were begun. `observe` is called in the keeper's task after
 // each gradient, with the parameters that it left. Returns the number of rows in each worker's
 // shard.
-pub fn run(
-  examples: [Example],
-  plan: Plan,
-  observe: fn(Gradient, Verdict, Parameters),
-) -> List<Int> {
+fn run(examples: [Example], plan: Plan, observe: fn(Gradient, Verdict, Parameters)) -> List<Int> {
   require plan.workers <= examples.size
 
   claim if succeeds { last run_tasks returned sizes and identical(result, sizes) }

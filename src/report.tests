@@ -4,6 +4,7 @@ import ./dataset { Dataset }
 import ./helpers { Finite, six_rows }
 import ./logistic
 import ./plan { Plan }
+import ./real_clock
 import ./shards
 import ./shut_out { ShutOut }
 
@@ -51,7 +52,7 @@ fn expect_exact_tables(holds: [Int], bound: Int, passes: Int) {
   workers = holds.size
   var plan = Plan { workers, step: 0.5, bound, passes }
   for worker, hold in holds { plan.extra_delays[worker] = Duration.from_ms(hold) }
-  recorded = history.record(six_rows.examples, plan)
+  recorded = real_clock.record(six_rows.examples, plan)
   arrived = arrivals(holds, bound, passes)
 
   var expected: List<Text> = ["pass accepted rejected version loss"]

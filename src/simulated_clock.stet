@@ -1,5 +1,6 @@
 // Runs the workers and the keeper in turn, on a simulated clock, so that nothing waits and every
 // run repeats exactly.
+import ./history { History }
 import ./keeper { Gradient, Keeper, Parameters }
 import ./ledger { Ledger }
 import ./logistic { Example }
@@ -7,11 +8,9 @@ import ./plan { Plan, is_computed_from }
 import ./schedule { Schedule, Time }
 import ./shards
 
-// `pass_ends` has the time at which each pass ended, and `shard_sizes` has each worker's rows.
-pub data Run { ledger: Ledger, pass_ends: List<Time>, shard_sizes: List<Int> }
-
-// The shards, the passes and the rule for stopping are those of `real_clock.run`.
-pub fn run(examples: [Example], plan: Plan) -> Run uses nothing {
+// Trains on the examples, and returns what happened. The shards, the passes and the rule for
+// stopping are the real clock's. It uses no port, so the examples and the plan decide its result.
+pub fn record(examples: [Example], plan: Plan) -> History uses nothing {
   require plan.workers <= examples.size
 
   claim before Keeper.new(_, step, bound) { identical(step, plan.step) and bound == plan.bound }
@@ -49,11 +48,9 @@ pub fn run(examples: [Example], plan: Plan) -> Run uses nothing {
       and identical(gradient, arrived)
   }
 
-  claim if succeeds {
-    Keeper.submit.calls.size == plan.workers * plan.passes
-      and compute.calls.size == Keeper.submit.calls.size
-      and Schedule.hold.calls.size == compute.calls.size
-  }
+  claim Keeper.submit.calls.size == plan.workers * plan.passes
+    and compute.calls.size == Keeper.submit.calls.size
+    and Schedule.hold.calls.size == compute.calls.size
 
   // The nth entry is the nth gradient's, with its worker, its verdict and the parameters after it.
   claim before Ledger.add(_, worker, verdict, after) {
@@ -66,14 +63,21 @@ pub fn run(examples: [Example], plan: Plan) -> Run uses nothing {
   }
 
   // The ledger has an entry for every gradient, and every pass ends.
-  claim result.ledger.entries.size == plan.workers * plan.passes
-  claim result.ledger.by_worker.size == plan.workers
-  claim result.ledger.passes.size == plan.passes and result.pass_ends.size == plan.passes
+  claim if succeeds {
+    result.ledger.entries.size == plan.workers * plan.passes
+      and result.ledger.by_worker.size == plan.workers
+      and result.ledger.passes.size == plan.passes
+      and result.pass_ends is some(ends)
+      and ends.size == plan.passes
+  }
 
   // It's the whole table that's dealt, and the sizes are those of the workers' shards.
   claim before shards.deal(table, count) { identical(table, examples) and count == plan.workers }
-  claim last shards.deal returned dealt and result.shard_sizes == dealt.map(shard => shard.size)
-  claim result.shard_sizes.sum() == examples.size
+  claim if succeeds {
+    result.shard_sizes.sum() == examples.size
+      and last shards.deal returned dealt
+      and result.shard_sizes == dealt.map(shard => shard.size)
+  }
 
   dealt = shards.deal(examples, plan.workers)
   var server = Keeper(examples[0].features.size + 1, plan.step, plan.bound), clock = Schedule()
@@ -104,7 +108,9 @@ pub fn run(examples: [Example], plan: Plan) -> Run uses nothing {
     }
   }
 
-  Run { ledger: counted, pass_ends, shard_sizes: dealt.map(shard => shard.size) }
+  shard_sizes = dealt.map(shard => shard.size)
+  losses = history.measure_losses(counted, examples)
+  History { ledger: counted, losses, shard_sizes, pass_ends }
 }
 
 fn compute(worker: Size, read: Parameters, shard: [Example]) -> Gradient {

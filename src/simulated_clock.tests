@@ -6,7 +6,7 @@ data Read { worker: Int, time: Int, version: Int }
 // A plain model of the simulated clock, as README.md describes it. It ticks a microsecond at a
 // time, and the reads whose gradients haven't arrived are kept in the order in which they were
 // made.
-fn expected_run(rounds: [Int], step: F64, bound: Int, passes: Int) -> Run {
+fn expected_run(rounds: [Int], step: F64, bound: Int, passes: Int) -> History {
   dealt = shards.deal(twelve_examples, rounds.size)
   var reads = List.filled_by(rounds.size, worker => Read { worker, time: 0, version: 0 })
   var weights_at: List<List<F64>> = [[0.0, 0.0, 0.0]]
@@ -37,13 +37,15 @@ fn expected_run(rounds: [Int], step: F64, bound: Int, passes: Int) -> Run {
     }
   }
 
-  Run { ledger: counted, pass_ends, shard_sizes: dealt.map(shard => shard.size) }
+  losses = counted.passes.map(pass => logistic.mean_loss(pass.parameters.weights, twelve_examples))
+  History { ledger: counted, losses, shard_sizes: dealt.map(shard => shard.size), pass_ends }
 }
 
-fn expect_same(found: Run, expected: Run) {
+fn expect_same(found: History, expected: History) {
   expect found.ledger.passes == expected.ledger.passes
   expect found.ledger.by_worker == expected.ledger.by_worker
   expect found.ledger.by_staleness == expected.ledger.by_staleness
+  expect found.losses == expected.losses
   expect found.pass_ends == expected.pass_ends and found.shard_sizes == expected.shard_sizes
 }
 
@@ -62,14 +64,14 @@ test "a simulated run agrees with a plain model" (
   var plan = Plan { workers, step: 0.75, bound, passes, delay: delay * 1us }
   for worker, extra in extras { plan.extra_delays[worker] = extra * 1us }
   rounds = List.filled_by(workers, worker => delay + extras[worker])
-  expect_same(run(twelve_examples, plan), expected_run(rounds, 0.75, bound, passes))
+  expect_same(record(twelve_examples, plan), expected_run(rounds, 0.75, bound, passes))
 }
 
 // At 2 s, worker 1's gradient from time 0 comes before worker 0's from 1 s, so neither is fresh.
 test "gradients that are due together arrive in the order of their reads" {
   extra_delays: Map<Size, Duration> = Map.of_pairs([(1, 1s)])
   plan = Plan { workers: 2, step: 0.5, bound: 8, passes: 2, delay: 1s, extra_delays }
-  finished = run(twelve_examples, plan)
+  finished = record(twelve_examples, plan)
   expect finished.ledger.by_staleness.map(
     (staleness, tally) => (Int(staleness), Int(tally.accepted))
   ) == [(0, 1), (1, 3)]
@@ -78,7 +80,8 @@ test "gradients that are due together arrive in the order of their reads" {
 
 test "a worker with no delay does the whole run while another holds its first gradient" {
   extra_delays: Map<Size, Duration> = Map.of_pairs([(0, 1us)])
-  finished = run(twelve_examples, Plan { workers: 2, step: 0.5, bound: 8, passes: 3, extra_delays })
+  finished =
+    record(twelve_examples, Plan { workers: 2, step: 0.5, bound: 8, passes: 3, extra_delays })
   expect finished.ledger.by_worker.map(tally => Int(tally.accepted)) == [1, 5]
   expect finished.pass_ends == [0, 0, 1]
 }
@@ -88,6 +91,6 @@ test "the longest delays give the same run as short ones in the same proportion"
   var plan = Plan { workers: 3, step: 0.5, bound: 2, passes: 20, delay: scale * 1us }
   plan.extra_delays[1] = scale * 1us
   var expected = expected_run([1, 2, 1], 0.5, 2, 20)
-  for edit time in expected.pass_ends { time *= scale }
-  expect_same(run(twelve_examples, plan), expected)
+  expected.pass_ends = expected.pass_ends?.map(time => time * scale)
+  expect_same(record(twelve_examples, plan), expected)
 }

@@ -1,6 +1,6 @@
 // Makes a simulated run for each combination of settings, and sums each up in a line of CSV.
 import ./dataset { Dataset }
-import ./history { Simulated }
+import ./history { History }
 import ./keeper { Bound, Step }
 import ./ledger { Ledger }
 import ./plan { Count, Plan }
@@ -8,6 +8,7 @@ import ./schedule { Time }
 import ./scoring
 import ./second_file { Row }
 import ./shut_out
+import ./simulated_clock
 
 pub const header = "step,workers,bound,accepted,rejected,staleness,unused_rows,seconds,loss,target_pass,target_seconds,test_loss\n"
 
@@ -136,25 +137,25 @@ fn Setting.bound_name(self) -> Text {
 
 fn Study.measure(self, setting: Setting, table: Dataset, test_rows: [Row]) -> Figures {
   // The figures are those of one simulated run, on the whole table.
-  claim history.record_simulated.calls.size <= 1
-  claim before history.record_simulated(examples, plan) {
+  claim simulated_clock.record.calls.size <= 1
+  claim before simulated_clock.record(examples, plan) {
     identical(examples, table.examples) and is_plan_for(self, setting, plan)
   }
 
   claim if succeeds {
-    last history.record_simulated returned run
-      and result.accepted == run.history.ledger.total.accepted
-      and result.rejected == run.history.ledger.total.rejected
-      and run.pass_ends.last() == result.time
-      and run.history.losses.last() is some(loss)
+    last simulated_clock.record returned run
+      and result.accepted == run.ledger.total.accepted
+      and result.rejected == run.ledger.total.rejected
+      and run.pass_ends?.last() == result.time
+      and run.losses.last() is some(loss)
       and identical(result.loss, loss)
   }
 
   // The test loss is `score`'s mean loss, over all the test rows, with that run's final weights.
   claim before scoring.score_rows(weights, rows) {
     identical(rows, test_rows)
-      and last history.record_simulated returned run
-      and run.history.ledger.passes.last() is some(pass)
+      and last simulated_clock.record returned run
+      and run.ledger.passes.last() is some(pass)
       and identical(weights, pass.parameters.weights)
   }
 
@@ -171,19 +172,19 @@ fn Study.measure(self, setting: Setting, table: Dataset, test_rows: [Row]) -> Fi
       == @passes * (if setting.bound is none { 1 } else { setting.workers })
   }
 
-  run = history.record_simulated(table.examples, @plan(setting)) catch history.Overflow(e) {
+  run = simulated_clock.record(table.examples, @plan(setting)) catch history.Overflow(e) {
     fail Overflow.in_training(e)
   }
 
   Figures {
-    accepted: run.history.ledger.total.accepted,
-    rejected: run.history.ledger.total.rejected,
-    staleness: mean_staleness(run.history.ledger),
-    unused_rows: shut_out.unused_rows(run.history),
-    time: run.pass_ends[@passes - 1],
-    loss: run.history.losses[@passes - 1],
+    accepted: run.ledger.total.accepted,
+    rejected: run.ledger.total.rejected,
+    staleness: mean_staleness(run.ledger),
+    unused_rows: shut_out.unused_rows(run),
+    time: run.end_of_pass(@passes - 1),
+    loss: run.losses[@passes - 1],
     reached: if @target is some(target) { first_reached(run, target) } else { none },
-    test_loss: test_loss(run.history.final_parameters().weights, test_rows),
+    test_loss: test_loss(run.final_parameters().weights, test_rows),
   }
 }
 
@@ -195,18 +196,18 @@ fn test_loss(weights: [F64], rows: [Row]) -> F64? {
   scoring.mean_loss(scores)
 }
 
-fn first_reached(run: Simulated, target: F64) -> Reached? {
-  spec losses = run.history.losses
+fn first_reached(run: History, target: F64) -> Reached? {
+  spec losses = run.losses
   claim match result {
     none => every loss in losses { not loss <= target }
     some(reached) => 1 <= reached.pass <= losses.size
       and losses[reached.pass - 1] <= target
       and (every loss in losses[..reached.pass - 1] { not loss <= target })
-      and run.pass_ends.get(reached.pass - 1) == reached.time
+      and run.pass_ends?.get(reached.pass - 1) == reached.time
   }
 
-  at = try run.history.losses.find_where(loss => loss <= target)
-  Reached { pass: at + 1, time: run.pass_ends[at] }
+  at = try run.losses.find_where(loss => loss <= target)
+  Reached { pass: at + 1, time: run.end_of_pass(at) }
 }
 
 // This is of the accepted gradients. A run's first is always one of them.

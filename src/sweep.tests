@@ -39,7 +39,7 @@ test "seconds are exact, however long the run" {
 test "the target is compared with the loss before it's rounded" {
   setting = Setting { step: 0.5, workers: 2, bound: 8 }
   timed = Study { ..study(3), delay: 1s }
-  loss = history.record_simulated(six_rows.examples, timed.plan(setting)).history.losses[1]
+  loss = simulated_clock.record(six_rows.examples, timed.plan(setting)).losses[1]
   (target, expected) = each((loss, "2 2.000000"), (F64.from_bits(loss.bits() - 1), "3 3.000000"))
   expect cells(Study { ..timed, target }, setting)[9..11].join(" ") == expected
 }
@@ -67,8 +67,8 @@ test "a run's test loss is what score gives, to the last digit, or it overflows 
   text = test_file(rows)
   test_rows = second_file.read_rows(used, text)
 
-  run = history.record_simulated(used.examples, study(3).plan(setting))
-  trained = Model(used, run.history.final_parameters().weights)
+  run = simulated_clock.record(used.examples, study(3).plan(setting))
+  trained = Model(used, run.final_parameters().weights)
   scores = scoring.score(trained, text) catch scoring.TooLarge { line } {
     expect study(3).measure(setting, used, test_rows) fails Overflow.in_test_file(found)
       and found == line

@@ -7,8 +7,10 @@ import ./loading { check_workers, has_warned_of_columns, load }
 import ./logistic { Example }
 import ./model { Model }
 import ./options { Train }
+import ./real_clock
 import ./report
 import ./shut_out
+import ./simulated_clock
 
 pub fn run(table: Path, options: Train) {
   // The model is made of the run's final weights, and the names in the table that it trained on.
@@ -99,21 +101,21 @@ fn record(examples: [Example], options: Train) -> History {
   // It's the history of a run on these examples, by the clock that was asked for.
   claim if succeeds {
     if options.simulate {
-      last history.record_simulated(used, _) returned made
+      last simulated_clock.record(used, _) returned made
         and identical(used, examples)
-        and identical(result, made.history)
+        and identical(result, made)
     } else {
-      last history.record(used, _) returned made
+      last real_clock.record(used, _) returned made
         and identical(used, examples)
         and identical(result, made)
     }
   }
 
-  claim if options.simulate { history.record never called }
+  claim if options.simulate { real_clock.record never called }
 
   if options.simulate {
-    history.record_simulated(examples, options.plan()).history
+    simulated_clock.record(examples, options.plan())
   } else {
-    history.record(examples, options.plan())
+    real_clock.record(examples, options.plan())
   }
 }
