@@ -4,7 +4,8 @@ import ./history { History }
 import ./ledger { Entry, Ledger, Tally }
 import ./model { Model }
 
-type Row = List<Text>
+// One row of a printed table.
+type Cells = List<Text>
 
 pub fn render(history: History, model: Model) -> Text {
   sections = [
@@ -25,7 +26,7 @@ spec fn shows(row: [Text], heading: [u8], entries: [Entry]) -> Bool {
     and row[2] == signed_decimal(entries.count(entry => entry.verdict.outcome is not :applied))
 }
 
-fn pass_rows(history: History) -> List<Row> {
+fn pass_rows(history: History) -> List<Cells> {
   spec entries = history.ledger.entries
   spec workers = history.ledger.by_worker.size
   claim result.size == entries.size / workers
@@ -35,12 +36,12 @@ fn pass_rows(history: History) -> List<Row> {
 
   List.filled_by(history.ledger.passes.size, at => {
     pass = history.ledger.passes[at]
-    state: Row = ["{pass.parameters.version}", history.losses[at].to_fixed(6)]
+    state: Cells = ["{pass.parameters.version}", history.losses[at].to_fixed(6)]
     tally_row("{at + 1}", pass.tally) + state
   })
 }
 
-fn staleness_rows(counted: Ledger) -> List<Row> {
+fn staleness_rows(counted: Ledger) -> List<Cells> {
   claim if counted.stalenesses() returns stalenesses {
     result.size == stalenesses.size + 1
       and shows(result[stalenesses.size], "total", counted.entries)
@@ -59,7 +60,7 @@ fn staleness_rows(counted: Ledger) -> List<Row> {
   rows
 }
 
-fn worker_rows(counted: Ledger) -> List<Row> {
+fn worker_rows(counted: Ledger) -> List<Cells> {
   claim result.size == counted.by_worker.size
   claim every worker, row in result {
     shows(row, signed_decimal(worker + 1), counted.entries.filter(entry => entry.worker == worker))
@@ -73,15 +74,15 @@ fn worker_rows(counted: Ledger) -> List<Row> {
 
 // The numbers have all their digits, since a feature with large values has a tiny weight.
 fn weight_table(model: Model) -> Text {
-  var header: Row = ["feature", "weight"]
+  var header: Cells = ["feature", "weight"]
   if model.scales is not none { header.extend(["mean", "deviation"]) }
-  var rows: List<Row> = [header]
+  var rows: List<Cells> = [header]
   for name, weight in model.weights { rows.push(weight_row(model, name, weight)) }
   rows.push(["(bias)", "{model.bias}"])
   unicode.format_table(rows, [])
 }
 
-fn weight_row(model: Model, name: Str, weight: F64) -> Row {
+fn weight_row(model: Model, name: Str, weight: F64) -> Cells {
   if model.scales is some(scales) and scales[name] is :varying(spread) {
     [name, "{weight}", "{spread.mean_in_own_units()}", "{spread.deviation_in_own_units()}"]
   } else {
@@ -89,11 +90,11 @@ fn weight_row(model: Model, name: Str, weight: F64) -> Row {
   }
 }
 
-fn tally_row(heading: Str, tally: Tally) -> Row {
+fn tally_row(heading: Str, tally: Tally) -> Cells {
   [heading, "{tally.accepted}", "{tally.rejected}"]
 }
 
-fn number_table(header: Row, take rows: List<Row>) -> Text {
+fn number_table(header: Cells, take rows: List<Cells>) -> Text {
   rows.insert(0, header)
   unicode.format_table(rows, List.filled(header.size, unicode.Align.right))
 }
