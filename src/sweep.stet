@@ -1,4 +1,4 @@
-// Makes a simulated run for each combination of settings, and sums each up in a line of CSV.
+// Makes a simulated run for each combination of settings, and sums each up in a few figures.
 import ./dataset { Dataset }
 import ./history { History }
 import ./keeper { Bound, Step }
@@ -9,8 +9,6 @@ import ./scoring
 import ./second_file { Row }
 import ./shut_out
 import ./simulated_clock
-
-pub const header = "step,workers,bound,accepted,rejected,staleness,unused_rows,seconds,loss,target_pass,target_seconds,test_loss\n"
 
 pub type Target = F64 where it > 0.0 and it.is_finite(), "must be above 0"
 
@@ -31,7 +29,11 @@ pub Setting is Shown {
   fn text(self) -> LogLine { "step {@step}, workers {@workers}, bound {@bound_name()}" }
 }
 
-data Figures {
+pub fn Setting.bound_name(self) -> Text {
+  if @bound is some(bound) { "{bound}" } else { "sync" }
+}
+
+pub data Figures {
   accepted: Int,
   rejected: Int,
   staleness: F64,
@@ -43,7 +45,7 @@ data Figures {
 }
 
 // The first pass whose loss met the target, counting from 1, and when it ended.
-data Reached { pass: Int, time: Time }
+pub data Reached { pass: Int, time: Time }
 
 pub type Overflow = in_training(history.Overflow) | in_test_file(line: Int)
 
@@ -107,35 +109,8 @@ fn baseline(plan: Plan) -> Plan {
   Plan { ..plan, workers: 1, extra_delays: Map.of_pairs([(0, longest)]) }
 }
 
-// Makes the setting's run, and returns its line.
-pub fn Study.line(self, setting: Setting, table: Dataset, test_rows: [Row]) -> Text uses nothing {
-  figures = @measure(setting, table, test_rows)
-  cells: List<Text> = [
-    "{figures.accepted}",
-    "{figures.rejected}",
-    figures.staleness.to_fixed(6),
-    "{figures.unused_rows}",
-    seconds(figures.time),
-    figures.loss.to_fixed(6),
-    figures.reached.map(reached => "{reached.pass}") else "",
-    figures.reached.map(reached => seconds(reached.time)) else "",
-    figures.test_loss.map(loss => loss.to_fixed(6)) else "",
-  ]
-  setting.line(cells)
-}
-
-// The line of a run that overflowed.
-pub fn Setting.empty_line(self) -> Text { @line(List.filled(9, "")) }
-
-fn Setting.line(self, figures: [Text]) -> Text {
-  "{@step},{@workers},{@bound_name()},{figures.join(",")}\n"
-}
-
-fn Setting.bound_name(self) -> Text {
-  if @bound is some(bound) { "{bound}" } else { "sync" }
-}
-
-fn Study.measure(self, setting: Setting, table: Dataset, test_rows: [Row]) -> Figures {
+// Makes the setting's run, and sums it up.
+pub fn Study.run(self, setting: Setting, table: Dataset, test_rows: [Row]) -> Figures uses nothing {
   // The figures are those of one simulated run, on the whole table.
   claim simulated_clock.record.calls.size <= 1
   claim before simulated_clock.record(examples, plan) {
@@ -216,6 +191,3 @@ fn mean_staleness(counted: Ledger) -> F64 {
   for staleness, tally in counted.by_staleness { total += staleness * tally.accepted }
   F64(total) / F64(counted.total.accepted)
 }
-
-// A float would lose the microseconds of a long run.
-fn seconds(time: Time) -> Text { "{time / 1_000_000}.{Int(time % 1_000_000).zero_pad(6)}" }

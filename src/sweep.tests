@@ -2,10 +2,13 @@ import ./helpers { six_rows }
 import ./model { Model }
 import ./printed { csv_cells }
 import ./scaled_dataset
+import ./sweep_csv
 
 fn study(passes: Count) -> Study { Study { steps: [], worker_counts: [], bounds: [], passes } }
 
-fn cells(of: Study, setting: Setting) -> List<Text> { csv_cells(of.line(setting, six_rows, [])) }
+fn cells(of: Study, setting: Setting) -> List<Text> {
+  csv_cells(sweep_csv.line(setting, of.run(setting, six_rows, [])))
+}
 
 test "the runs go by step, workers and bound, as given, with each baseline first" {
   given = Study { steps: [2.0, 0.5], worker_counts: [3, 1], bounds: [4, 0, 4], passes: 1 }
@@ -70,12 +73,12 @@ test "a run's test loss is what score gives, to the last digit, or it overflows 
   run = simulated_clock.record(used.examples, study(3).plan(setting))
   trained = Model(used, run.final_parameters().weights)
   scores = scoring.score(trained, text) catch scoring.TooLarge { line } {
-    expect study(3).measure(setting, used, test_rows) fails Overflow.in_test_file(found)
+    expect study(3).run(setting, used, test_rows) fails Overflow.in_test_file(found)
       and found == line
     return
   }
 
-  expect study(3).measure(setting, used, test_rows).test_loss == scoring.mean_loss(scores)
+  expect study(3).run(setting, used, test_rows).test_loss == scoring.mean_loss(scores)
 }
 
 test "the first row that overflows is the one that's named, however many rows there are" {

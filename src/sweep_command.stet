@@ -8,7 +8,8 @@ import ./loading { check_workers, has_warned_of_columns, load }
 import ./options { Sweep }
 import ./scoring
 import ./second_file { Row }
-import ./sweep { Study }
+import ./sweep { Figures, Study }
+import ./sweep_csv
 
 pub fn run(table: Path, options: Sweep) {
   // Nothing is printed until the table, the counts of workers and the test file have passed.
@@ -20,10 +21,10 @@ pub fn run(table: Path, options: Sweep) {
 
   // Every run is on that one table, which is scaled exactly when that was asked for.
   claim before load(_, _, is_scaled) { is_scaled == options.scale }
-  claim before Study.line(_, _, used, _) { last load returned loaded and identical(used, loaded) }
+  claim before Study.run(_, _, used, _) { last load returned loaded and identical(used, loaded) }
 
   // Its doubtful columns are warned of once, before the first run.
-  claim before Study.line(_, _, _, _) { has_warned_of_columns() }
+  claim before Study.run(_, _, _, _) { has_warned_of_columns() }
   claim column_warnings.warn.calls.size <= 1
 
   // Every run is scored on the test file's rows, which were read with that table's names and
@@ -40,11 +41,11 @@ pub fn run(table: Path, options: Sweep) {
   }
 
   // The files are read and parsed before the first run, and never again.
-  claim before io.read_text(_, _) { Study.line never called }
-  claim before csv.Reader.next(_) { Study.line never called }
+  claim before io.read_text(_, _) { Study.run never called }
+  claim before csv.Reader.next(_) { Study.run never called }
 
   // A sweep that succeeds had no run that overflowed.
-  claim if succeeds { Study.line never failed }
+  claim if succeeds { Study.run never failed }
 
   claim never uses files except [files.read]
 
@@ -55,17 +56,17 @@ pub fn run(table: Path, options: Sweep) {
   column_warnings.warn(loaded)
 
   // Each line is flushed by itself, so that a long sweep shows how far it has got.
-  io.with_stdout(add => add(sweep.header))
+  io.with_stdout(add => add(sweep_csv.header()))
   settings = study.settings()
   var overflowed = 0
   for setting in settings {
-    line = study.line(setting, loaded, test_rows) catch sweep.Overflow(e) {
+    figures: Figures? = study.run(setting, loaded, test_rows) catch sweep.Overflow(e) {
       Log.line("stale: {setting}: {e}")
       overflowed += 1
-      setting.empty_line()
+      none
     }
 
-    io.with_stdout(add => add(line))
+    io.with_stdout(add => add(sweep_csv.line(setting, figures)))
   }
 
   if overflowed > 0 {
