@@ -4,6 +4,7 @@ import ./dataset { Dataset }
 import ./scaling { Scale }
 
 // After a scaled run, each weight applies to its column's number once that has been scaled.
+// `unknown_key` lists these fields by hand, so change it with them.
 pub data Model { label: Text, weights: Map<Text, F64>, bias: F64, scales: Map<Text, Scale>? = none }
   where scales is not some(known) or weights.all((name, _) => known.has(name)),
     "each weight needs a scale"
@@ -68,7 +69,8 @@ pub fn Model.decode(saved: [u8]) -> Model {
   }
 }
 
-// The library refuses every unknown key, but its message leaves the name out.
+// The library refuses every unknown key, but its message leaves the name out. These lists have to
+// match the fields of Model and Spread, and the cases of Scale, or the wrong key may be named.
 fn unknown_key(saved: [u8]) -> Text? {
   doc = json.parse(saved) catch _ { return none }
   if key_outside(doc.root(), ["label", "weights", "bias", "scales"]) is some(key) { return key }

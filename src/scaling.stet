@@ -2,6 +2,7 @@
 import math
 
 // A column that has the same number in every row is constant, and counts as 0.
+// It's saved in a model, and `model.unknown_key` lists its cases by hand, so change that with them.
 pub type Scale = constant | varying(Spread)
 
 type Positive = F64 where it > 0.0, "must be above 0"
@@ -9,6 +10,7 @@ type Positive = F64 where it > 0.0, "must be above 0"
 // The other three are in multiples of `unit`, a power of two near the column's largest magnitude,
 // so that no sum or square overflows or vanishes. `mean_remainder` is what rounding took from
 // `mean`, which matters if the numbers differ only in their last digits.
+// `model.unknown_key` lists these fields by hand, so change it with them.
 pub data Spread { unit: Positive, mean: F64, mean_remainder: F64, deviation: Positive }
 
 // Why a column may not count in the way that its owner expects, once it's scaled.

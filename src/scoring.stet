@@ -89,6 +89,8 @@ pub fn to_csv(scores: [Score]) -> Text {
 pub fn mean_loss(scores: [Score]) -> F64? {
   claim (result is none) == every scored in scores { scored.label is none }
 
+  // A sweep takes this mean over its whole test file after every run, and the exponentials and logs
+  // are most of the cost. They're then added in order, so the number of cores can't change it.
   losses = parallel.map(scores, scored => scored.loss())
   var labeled = 0, mean = 0.0
   for known in losses {
