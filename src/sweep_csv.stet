@@ -21,24 +21,30 @@ pub fn header() -> Text { Column.all.map(column => column.name).join(",") + "\n"
 
 // A run that overflowed has no figures.
 pub fn line(setting: Setting, figures: Figures?) -> Text uses nothing {
-  Column.all.map(column => column.cell(setting, figures) else "").join(",") + "\n"
+  var text = ""
+  for at, column in Column.all {
+    if at > 0 { text.push(',') }
+    column.add_cell(edit text, setting, figures)
+  }
+
+  text + "\n"
 }
 
-// Returns none for a cell that's left empty.
-fn Column.cell(self, setting: Setting, figures: Figures?) -> Text? {
+// Adds nothing if the run has no such figure.
+fn Column.add_cell(self, edit text: Text, setting: Setting, figures: Figures?) {
   match self {
-    :step => "{setting.step}"
-    :workers => "{setting.workers}"
-    :bound => setting.bound_name()
-    :accepted => "{try figures?.accepted}"
-    :rejected => "{try figures?.rejected}"
-    :staleness => figures?.staleness.to_fixed(6)
-    :unused_rows => "{try figures?.unused_rows}"
-    :seconds => seconds(try figures?.time)
-    :loss => figures?.loss.to_fixed(6)
-    :target_pass => "{try figures?.reached?.pass}"
-    :target_seconds => seconds(try figures?.reached?.time)
-    :test_loss => figures?.test_loss?.to_fixed(6)
+    :step => text.add("{setting.step}")
+    :workers => text.add_int(setting.workers)
+    :bound => text.add(setting.bound_name())
+    :accepted => text.add_int(figures?.accepted else return)
+    :rejected => text.add_int(figures?.rejected else return)
+    :staleness => text.add(figures?.staleness.to_fixed(6) else return)
+    :unused_rows => text.add_int(figures?.unused_rows else return)
+    :seconds => text.add(seconds(figures?.time else return))
+    :loss => text.add(figures?.loss.to_fixed(6) else return)
+    :target_pass => text.add_int(figures?.reached?.pass else return)
+    :target_seconds => text.add(seconds(figures?.reached?.time else return))
+    :test_loss => text.add(figures?.test_loss?.to_fixed(6) else return)
   }
 }
 
